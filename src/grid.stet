@@ -10,6 +10,16 @@ pub table Direction | dx: Int | dy: Int {
   west              | -1      | 0
 }
 
+pub table Direction.right(self) -> Direction {
+  :north => :east
+  :east  => :south
+  :south => :west
+  :west  => :north
+}
+
+pub fn Direction.back(self) -> Direction { @right().right() }
+pub fn Direction.left(self) -> Direction { @back().right() }
+
 pub type Column = Int where 0 <= it < width
 pub type Row = Int where 0 <= it < height
 pub type Distance = Int where 1 <= it < width
