@@ -16,6 +16,8 @@ pub type Garden { tiles: [[Tile; grid.width]; grid.height] }
 
 pub fn Garden.at(self, spot: Spot) -> Tile { @tiles[spot.y][spot.x] }
 
+pub fn Garden.clear(edit self, spot: Spot) { @tiles[spot.y][spot.x] = :lawn }
+
 // Returns where one step leads, or none if something solid or the wall is in the way.
 pub fn Garden.step(self, from: Spot, direction: Direction) -> Spot? {
   to = try from.away(direction)
@@ -24,6 +26,7 @@ pub fn Garden.step(self, from: Spot, direction: Direction) -> Spot? {
 
 // A garden and where the chase starts in it.
 pub data Plan { garden: Garden, chimera: Spot, heading: Direction, tail: Spot }
+  where not garden.at(chimera).is_solid
 
 table heading_of(mark: Char) -> Direction? {
   '^'  => :north

@@ -1,0 +1,27 @@
+// A chase from its start: every step that was taken, and how things stand now.
+import ./chase { Chase }
+import ./grid { Direction }
+import ./vote { Ballot }
+
+pub data Step { before: Chase, ballot: Ballot, after: Chase }
+
+pub type Race { pub readonly steps: List<Step> = [], pub readonly now: Chase }
+
+pub fn Race.new(start: Chase) -> Race { Race { now: start } }
+
+pub fn Race.vote(edit self, lion: Direction) {
+  // Nothing moves after the catch or sunset. Until then, every vote is held and recorded.
+  claim if (old @now).chimera == (old @now).tail or (old @now).daylight == 0 {
+    self == old self
+  } else {
+    @now == (old @now).after(lion)
+      and @steps
+        == old @steps + [Step { before: old @now, ballot: (old @now).ballot(lion), after: @now }]
+  }
+
+  if @now.ending() is not none { return }
+
+  step = Step { before: @now, ballot: @now.ballot(lion), after: @now.after(lion) }
+  @steps.push(step)
+  @now = step.after
+}
