@@ -2,6 +2,7 @@
 import ./garden { Garden, Plan }
 import ./grid { Direction, Spot }
 import ./neighbors { Intention, Neighbor, Outlook }
+import ./paths { Paths }
 import ./vote { Ballot }
 
 pub type Ending = caught | sunset
@@ -11,10 +12,11 @@ pub type Chase {
   pub readonly chimera: Spot,
   pub readonly heading: Direction,
   pub readonly tail: Spot,
-  pub readonly daylight: Size,  // the votes that are left before sunset
+  pub readonly daylight: Size,                // the votes that are left before sunset
+  pub readonly is_tail_rested: Bool = false,  // so it hops after the next vote
 }
-  // The chimera never ends up inside a hedge or on a peacock.
-  claim not @garden.at(@chimera).is_solid
+  // Neither the chimera nor its tail ever ends up inside a hedge or on a peacock.
+  claim not @garden.at(@chimera).is_solid and not @garden.at(@tail).is_solid
 
 pub fn Chase.new(plan: Plan, daylight: Size) -> Chase {
   Chase {
@@ -56,6 +58,9 @@ pub fn Chase.after(self, lion: Direction) -> Chase {
   claim result.chimera == (@garden.step(@chimera, result.heading) else @chimera)
   claim result.daylight == @daylight - 1
 
+  // A tail that's been stepped on doesn't get away.
+  claim if result.chimera == @tail { result.tail == @tail }
+
   var next = self
   next.heading = @ballot(lion).decide(@heading)
   next.daylight -= 1
@@ -64,5 +69,21 @@ pub fn Chase.after(self, lion: Direction) -> Chase {
     next.garden.clear(spot)  // The goat eats a flower, and the serpent drains a stone's warmth.
   }
 
+  if @is_tail_rested and next.chimera != @tail {
+    next.tail = flee(next.garden, @tail, next.chimera)
+  }
+
+  next.is_tail_rested = not @is_tail_rested
   next
+}
+
+// The tail hops to a spot that's a longer walk from the chimera. It stays put if it's cornered, or
+// if the chimera has no way to reach it.
+fn flee(garden: Garden, tail: Spot, chimera: Spot) -> Spot {
+  paths = Paths(garden, chimera)
+  for direction in Direction.all {
+    if garden.step(tail, direction) is some(spot) and paths.is_farther(spot, tail) { return spot }
+  }
+
+  tail
 }

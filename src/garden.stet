@@ -26,7 +26,7 @@ pub fn Garden.step(self, from: Spot, direction: Direction) -> Spot? {
 
 // A garden and where the chase starts in it.
 pub data Plan { garden: Garden, chimera: Spot, heading: Direction, tail: Spot }
-  where not garden.at(chimera).is_solid
+  where not garden.at(chimera).is_solid and not garden.at(tail).is_solid
 
 table heading_of(mark: Char) -> Direction? {
   '^'  => :north

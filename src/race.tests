@@ -29,3 +29,17 @@ test "a catch on the last step counts, and one step later doesn't" {
   late = race_after(">.T", 1, [:east, :east])
   expect late.now.ending() == :sunset and late.steps.size == 1
 }
+
+test "the tail hops away after every second vote, until it's caught" {
+  race = race_after(">...T......", 9, [Direction.east; 9])
+  expect race.steps.map(step => step.after.tail.x) == [4, 5, 5, 6, 6, 6]
+  expect race.now.ending() == :caught
+}
+
+test "the tail flees by the length of the walk, even if that's toward the chimera" {
+  expect race_after(">....\n####.\n...T.", 9, [:east, :east]).now.tail == Spot { x: 2, y: 2 }
+}
+
+test "the tail stays put if it's cornered, or safe behind a peacock" {
+  expect race_after(each(">...T", ">...TP", ">..PT."), 9, [:east, :east]).now.tail.x == 4
+}
