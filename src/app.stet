@@ -1,5 +1,7 @@
 // The state of the interface. This module knows nothing about the screen.
+import ./chase { Chase }
 import ./garden { Plan }
+import ./race { Race }
 
 const first_garden = """
   ###########
@@ -11,6 +13,6 @@ const first_garden = """
   ###########
   """
 
-pub data App { plan: Plan }
+pub data App { race: Race }
 
-pub fn App.new() -> App { App { plan: Plan(first_garden) } }
+pub fn App.new() -> App { App { race: Race(Chase(Plan(first_garden), 14)) } }

@@ -1,11 +1,15 @@
 // Draws a garden from above, with five columns and two rows for each spot.
 import extra/tui { Color, Frame, Style }
+import ./chase { Chase }
 import ./garden { Garden, Tile }
 import ./grid { Direction, Spot }
 import ./palette
+import ./words
 
 const spot_columns = 5
 const spot_rows = 2
+
+pub const top = 2
 
 // The size includes the wall.
 pub const columns = grid.width * spot_columns + 2
@@ -16,10 +20,10 @@ const hedge_shade: Color = :numbered(22)
 const fur: Color = :numbered(94)
 
 // Two rows of a drawing, each with its color. A space leaves what's under it.
-data Sprite { top: Str, top_color: u8, bottom: Str, bottom_color: u8 }
+data Sprite { upper: Str, upper_color: u8, lower: Str, lower_color: u8 }
 
-fn Sprite.new(top: Str, top_color: u8, bottom: Str, bottom_color: u8) -> Sprite {
-  Sprite { top, top_color, bottom, bottom_color }
+fn Sprite.new(upper: Str, upper_color: u8, lower: Str, lower_color: u8) -> Sprite {
+  Sprite { upper, upper_color, lower, lower_color }
 }
 
 table sprite_of(tile: Tile) -> Sprite {
@@ -32,13 +36,6 @@ table sprite_of(tile: Tile) -> Sprite {
   :hot_stone  => Sprite(" ≈≈≈ ", 208, " ███ ", 202)
 }
 
-pub table arrow(direction: Direction) -> Str {
-  :north => "↑"
-  :east  => "→"
-  :south => "↓"
-  :west  => "←"
-}
-
 // The lawn is mown in squares, which makes distances easy to count.
 fn lawn_at(spot: Spot) -> Color {
   :numbered(if (spot.x + spot.y) % 2 == 0 { 234 } else { 235 })
@@ -46,11 +43,14 @@ fn lawn_at(spot: Spot) -> Color {
 
 // Writes `text` at an offset within a spot.
 fn put(edit frame: Frame, spot: Spot, column: Int, row: Int, text: Str, style: Style) {
-  frame.put(1 + spot.x * spot_columns + column, 1 + spot.y * spot_rows + row, text, style)
+  frame.put(1 + spot.x * spot_columns + column, top + 1 + spot.y * spot_rows + row, text, style)
 }
 
 fn draw_sprite(edit frame: Frame, spot: Spot, sprite: Sprite, background: Color) {
-  for row, (line, color) in [(sprite.top, sprite.top_color), (sprite.bottom, sprite.bottom_color)] {
+  for row, (line, color) in [
+    (sprite.upper, sprite.upper_color),
+    (sprite.lower, sprite.lower_color),
+  ] {
     style = Style { color: :numbered(color), background }
     for column, char in line.char_list() {
       if char != ' ' { put(edit frame, spot, column, row, "{char}", style) }
@@ -58,11 +58,11 @@ fn draw_sprite(edit frame: Frame, spot: Spot, sprite: Sprite, background: Color)
   }
 }
 
-pub fn draw_garden(edit frame: Frame, garden: Garden) {
+fn draw_garden(edit frame: Frame, garden: Garden) {
   stone = Style { color: wall, background: palette.night }
-  frame.put(0, 0, "▄".repeat(columns), stone)
-  for row in 1..rows - 1 { frame.put(0, row, "█".repeat(columns), stone) }
-  frame.put(0, rows - 1, "▀".repeat(columns), stone)
+  frame.put(0, top, "▄".repeat(columns), stone)
+  for row in 1..rows - 1 { frame.put(0, top + row, "█".repeat(columns), stone) }
+  frame.put(0, top + rows - 1, "▀".repeat(columns), stone)
 
   for spot in grid.spots() {
     tile = garden.at(spot)
@@ -72,16 +72,22 @@ pub fn draw_garden(edit frame: Frame, garden: Garden) {
   }
 }
 
-pub fn draw_chimera(edit frame: Frame, spot: Spot, heading: Direction) {
+fn draw_chimera(edit frame: Frame, spot: Spot, heading: Direction) {
   body = Style { color: palette.cream, background: fur, bold: true }
-  put(edit frame, spot, 0, 0, "G    ", Style { ..body, color: palette.goat })
-  put(edit frame, spot, 2, 0, "L", Style { ..body, color: palette.lion })
-  put(edit frame, spot, 4, 0, "S", Style { ..body, color: palette.serpent })
-  put(edit frame, spot, 0, 1, "╰─{arrow(heading)}─╯", body)
+  put(edit frame, spot, 0, 0, "G    ", Style { ..body, color: palette.of_head(:goat) })
+  put(edit frame, spot, 2, 0, "L", Style { ..body, color: palette.of_head(:lion) })
+  put(edit frame, spot, 4, 0, "S", Style { ..body, color: palette.of_head(:serpent) })
+  put(edit frame, spot, 0, 1, "╰─{words.arrow(heading)}─╯", body)
 }
 
 // The tail takes only the top row, so that a flower or a stone under it still shows.
-pub fn draw_tail(edit frame: Frame, spot: Spot) {
-  style = Style { color: palette.night, background: palette.lion, bold: true }
+fn draw_tail(edit frame: Frame, spot: Spot) {
+  style = Style { color: palette.night, background: palette.of_head(:lion), bold: true }
   put(edit frame, spot, 0, 0, "~~~~§", style)
+}
+
+pub fn draw(edit frame: Frame, chase: Chase) {
+  draw_garden(edit frame, chase.garden)
+  draw_tail(edit frame, chase.tail)
+  draw_chimera(edit frame, chase.chimera, chase.heading)
 }

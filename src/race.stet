@@ -5,6 +5,8 @@ import ./vote { Ballot }
 
 pub data Step { before: Chase, ballot: Ballot, after: Chase }
 
+pub fn Step.is_bump(self) -> Bool { @after.chimera == @before.chimera }
+
 pub type Race { pub readonly steps: List<Step> = [], pub readonly now: Chase }
 
 pub fn Race.new(start: Chase) -> Race { Race { now: start } }

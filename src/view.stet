@@ -1,16 +1,43 @@
-// What the screen shows, and what each key does.
+// Which screen is shown, and what each key does.
 import extra/term_ui as ui
+import extra/tui { Key }
 import ./app { App }
-import ./board
+import ./grid { Direction }
+import ./screens
+
+table keys_for(direction: Direction) -> [Key; 2] {
+  :north => [:up, :char('k')]
+  :east  => [:right, :char('l')]
+  :south => [:down, :char('j')]
+  :west  => [:left, :char('h')]
+}
+
+fn pressed_direction() -> Direction? {
+  for direction in Direction.all {
+    for key in keys_for(direction) {
+      if ui.is_pressed(key) { return direction }
+    }
+  }
+
+  none
+}
 
 // This runs again after every key or timer, so the state changes only inside a handler.
 pub fn show(edit app: App) {
-  ui.canvas(height: :fixed(board.rows), (edit frame) => {
-    board.draw_garden(edit frame, app.plan.garden)
-    board.draw_tail(edit frame, app.plan.tail)
-    board.draw_chimera(edit frame, app.plan.chimera, app.plan.heading)
-  })
+  if ui.is_pressed(:char('q')) { ui.quit() }
 
-  if ui.is_pressed(:char('q'), help: "quit") { ui.quit() }
-  ui.key_help()
+  ui.with_size((columns, rows) => {
+    // The game waits while it can't be seen, so that no vote is cast blind.
+    if columns < screens.columns or rows < screens.rows {
+      ui.text("The garden needs {screens.columns} columns and {screens.rows} rows. q quits.")
+      return
+    }
+
+    if pressed_direction() is some(direction) { app.race.vote(direction) }
+
+    ui.canvas((edit frame) => {
+      frame.put_frame(0, 0, screens.blank((columns, rows)))
+      frame.put_frame((columns - screens.columns) / 2, (rows - screens.rows) / 2, screens.play(app))
+    })
+  })
 }

@@ -1,13 +1,54 @@
 // A Session runs the view with no terminal.
+import ./chase { Chase }
+import ./garden { Plan }
+import ./race { Race }
 
-// Returns the text on the screen after these keys are typed.
-fn screen_after(keys: Str) -> Text {
-  var app = App.new(), session = ui.Session.new((80, 24))
-  session.send_keys(keys)
-  frame = session.render((edit provider) => with ui.View = edit provider { show(edit app) })
-  frame.text()
+const up = "\x1b[A"
+const right = "\x1b[C"
+
+fn app_in(drawing: Str, daylight: Size = 9) -> App {
+  App { race: Race(Chase(Plan(drawing), daylight)) }
 }
 
+// Returns the text on the screen after these keys are typed.
+fn type_keys(edit app: App, keys: Str, size: (Int, Int) = (80, 24)) -> Text {
+  var session = ui.Session.new(size)
+  session.send_keys(keys)
+  session.render((edit provider) => with ui.View = edit provider { show(edit app) }).text()
+}
+
+fn screen_after(take app: App, keys: Str) -> Text { type_keys(edit app, keys) }
+
+const crossing = "#.\nd^.HT"
+
 test "the screen shows the chimera, its tail and the keys" {
-  expect screen_after("").contains(each("G L S", "╰─→─╯", "~~~~§", "quit"))
+  expect screen_after(App.new(), "").contains(each("G L S", "~~~~§", "quit"))
+}
+
+test "each head's intention and each vote's result are shown beforehand" {
+  screen = screen_after(app_in(crossing), "")
+  expect screen.contains(
+    each("Goat ←", "a daisy,", "1 away", "Serpent →", "a hot stone,", "2 away")
+  )
+  expect screen.contains(each("← wins with Goat", "→ wins with Serpent", "↓ split, goes ↑"))
+}
+
+test "an arrow or a letter votes, and the screen says who outvoted whom" {
+  expect screen_after(app_in(crossing), each(right, "l"))
+    .contains("Lion and Serpent outvoted Goat: →")
+  expect screen_after(app_in(crossing), "h").contains("Lion and Goat outvoted Serpent: ←")
+  expect screen_after(app_in(crossing), up).contains("A three-way split: ↑")
+  expect screen_after(app_in(">...T"), up).contains("Goat and Serpent outvoted Lion: →")
+  expect screen_after(app_in("d^wT"), up).contains("A three-way split: ↑, bump!")
+}
+
+test "a chase ends in a catch or at sunset" {
+  expect screen_after(app_in(">.T"), "ll").contains("Caught it!")
+  expect screen_after(app_in(">.T", daylight: 1), "ll").contains("The sun has set")
+}
+
+test "no vote is cast while the terminal is too small" {
+  var app = app_in(crossing)
+  expect type_keys(edit app, "l", each((79, 24), (80, 23))).contains("needs 80 columns and 24 rows")
+  expect app.race.steps.is_empty()
 }

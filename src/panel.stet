@@ -1,0 +1,61 @@
+// Draws the three heads and their votes, beside the garden.
+import extra/tui { Frame }
+import ./board
+import ./chase { Chase }
+import ./grid { Direction }
+import ./neighbors { Neighbor }
+import ./palette { bold, ink }
+import ./vote { Head }
+import ./words
+
+const left = board.columns + 2
+const text_left = left + 7
+const top = board.top + 1
+const rows_per_head = 4
+
+table portrait(head: Head) -> [Str; 3] {
+  :lion    => [`{\|/}`, `{o.o}`, `{_w_}`]
+  :goat    => [`\)_(/`, `(- -)`, ` \Y/ `]
+  :serpent => [` ,-. `, `(: :)`, ` )v( `]
+}
+
+// The heads are listed in the order of their necks.
+table row_of(head: Head) -> Int {
+  :goat    => top
+  :lion    => top + rows_per_head
+  :serpent => top + 2 * rows_per_head
+}
+
+fn draw_head(edit frame: Frame, head: Head, title: Str, first: Str, second: Str) {
+  row = row_of(head)
+  color = palette.of_head(head)
+  for index, line in portrait(head) { frame.put(left, row + index, line, ink(color)) }
+  frame.put(text_left, row, "{words.name(head)} {title}", bold(color))
+  frame.put(text_left, row + 1, first, ink(palette.cream))
+  frame.put(text_left, row + 2, second, ink(palette.cream))
+}
+
+pub fn draw_neighbors(edit frame: Frame, chase: Chase) {
+  for neighbor in Neighbor.all {
+    intention = chase.intention(neighbor)
+    title = words.arrow(intention.direction)
+    if intention.lure is some(lure) {
+      draw_head(edit frame, neighbor.head, title, "a {lure.tile.noun},", "{lure.distance} away")
+    } else {
+      draw_head(edit frame, neighbor.head, title, "sees nothing,", "plods on")
+    }
+  }
+}
+
+pub fn draw_lion(edit frame: Frame) { draw_head(edit frame, :lion, "(you)", "", "") }
+
+// Lists what each of the lion's four votes would do. Those that get their way stand out.
+pub fn draw_forecast(edit frame: Frame, chase: Chase) {
+  for index, lion in Direction.all {
+    gets_way = chase.ballot(lion).decide(chase.heading) == lion
+      and chase.garden.step(chase.chimera, lion) is not none
+    style = if gets_way { bold(palette.of_head(:lion)) } else { ink(palette.faint) }
+    line = "{words.arrow(lion)} {words.forecast(chase, lion)}"
+    frame.put(left, top + 3 * rows_per_head + index, line, style)
+  }
+}

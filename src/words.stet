@@ -1,0 +1,48 @@
+// How the game puts directions, heads and votes into words.
+import ./chase { Chase }
+import ./grid { Direction }
+import ./race { Step }
+import ./vote { Head }
+
+pub table arrow(direction: Direction) -> Str {
+  :north => "↑"
+  :east  => "→"
+  :south => "↓"
+  :west  => "←"
+}
+
+pub table name(head: Head) -> Str {
+  :lion    => "Lion"
+  :goat    => "Goat"
+  :serpent => "Serpent"
+}
+
+// Says who outvoted whom, and where that took the body.
+pub fn report(step: Step) -> Text {
+  verdict: Text = match step.ballot.verdict() {
+    :unanimous => "All three agreed"
+    :outvoted(loser) => {
+      winners = Head.all.filter(head => head != loser).map(head => name(head))
+      "{winners.join(" and ")} outvoted {name(loser)}"
+    }
+    :split => "A three-way split"
+  }
+
+  way = arrow(step.after.heading)
+  if step.is_bump() { "{verdict}: {way}, bump! Three sore noses." } else { "{verdict}: {way}" }
+}
+
+// Says what would come of the lion's vote.
+pub fn forecast(chase: Chase, lion: Direction) -> Text {
+  ballot = chase.ballot(lion)
+  way = ballot.decide(chase.heading)
+  if chase.garden.step(chase.chimera, way) is none { return "bumps, stays put" }
+
+  match ballot.verdict() {
+    :unanimous => "all agree"
+    :outvoted(:lion) => "outvoted, goes {arrow(way)}"
+    :outvoted(:goat) => "wins with Serpent"
+    :outvoted(:serpent) => "wins with Goat"
+    :split => "split, goes {arrow(way)}"
+  }
+}
