@@ -7,6 +7,14 @@ import ./vote { Ballot }
 
 pub type Ending = caught | sunset
 
+// What the lion can do between two votes.
+pub type Trick = block(Neighbor) | roar(Direction)
+
+// How many of each trick the lion has left.
+pub data Allowance { blocks: Size = 0, roars: Size = 0 }
+
+pub type Refusal = chase_over | no_blocks | no_roars | nothing_to_hide | nothing_to_roar_at
+
 pub type Chase {
   pub readonly garden: Garden,
   pub readonly chimera: Spot,
@@ -14,17 +22,24 @@ pub type Chase {
   pub readonly tail: Spot,
   pub readonly daylight: Size,                // the votes that are left before sunset
   pub readonly is_tail_rested: Bool = false,  // so it hops after the next vote
+  pub readonly allowance: Allowance,
+  pub readonly trick: Trick? = none,  // ready for the next vote, and not yet paid for
 }
   // Neither the chimera nor its tail ever ends up inside a hedge or on a peacock.
   claim not @garden.at(@chimera).is_solid and not @garden.at(@tail).is_solid
 
-pub fn Chase.new(plan: Plan, daylight: Size) -> Chase {
+  // The lion can always pay for the trick that it has ready.
+  claim if @trick is some(:block(_)) { @allowance.blocks > 0 }
+  claim if @trick is some(:roar(_)) { @allowance.roars > 0 }
+
+pub fn Chase.new(plan: Plan, daylight: Size, allowance: Allowance = Allowance {}) -> Chase {
   Chase {
     garden: plan.garden,
     chimera: plan.chimera,
     heading: plan.heading,
     tail: plan.tail,
     daylight,
+    allowance,
   }
 }
 
@@ -33,12 +48,69 @@ pub fn Chase.ending(self) -> Ending? {
   if @chimera == @tail { :caught } else if @daylight == 0 { :sunset } else { none }
 }
 
-pub fn Chase.outlook(self, neighbor: Neighbor) -> Outlook {
+// What a head would have before it if the lion did nothing.
+fn Chase.plain_outlook(self, neighbor: Neighbor) -> Outlook {
   Outlook { neighbor, garden: @garden, from: @chimera, heading: @heading }
 }
 
+pub fn Chase.refusal(self, trick: Trick) -> Refusal? {
+  if @ending() is not none { return :chase_over }
+
+  match trick {
+    :block(_) if @allowance.blocks == 0 => :no_blocks
+    :roar(_) if @allowance.roars == 0 => :no_roars
+    :block(neighbor) if @plain_outlook(neighbor).intention().lure is none => :nothing_to_hide
+    :roar(direction) if @garden.first_thing(@chimera, direction) is none => :nothing_to_roar_at
+    else => none
+  }
+}
+
+// Gets a trick ready in place of any other, or returns why it can't.
+pub fn Chase.prepare(edit self, trick: Trick) -> Refusal? {
+  // Trying a trick costs nothing, and moves nothing.
+  claim @trick == if result is none { trick } else { old @trick }
+  claim @allowance == old @allowance and @daylight == old @daylight and @garden == old @garden
+  claim @chimera == old @chimera and @heading == old @heading and @tail == old @tail
+
+  refusal = @refusal(trick)
+  if refusal is none { @trick = trick }
+  refusal
+}
+
+pub fn Chase.drop_trick(edit self) { @trick = none }
+
+pub fn Chase.roar_target(self) -> Spot? {
+  if @trick is some(:roar(direction)) { @garden.first_thing(@chimera, direction) } else { none }
+}
+
+// The garden as it will be at the vote, once any roar has done its work.
+pub fn Chase.garden_at_vote(self) -> Garden {
+  var garden = @garden
+  if @roar_target() is some(spot) { garden.clear(spot) }
+  garden
+}
+
+// The mane covers the direction of whatever the blocked head wanted most.
+pub fn Chase.outlook(self, neighbor: Neighbor) -> Outlook {
+  plain = @plain_outlook(neighbor)
+  blocked = if @trick == :block(neighbor) { plain.intention().lure?.direction } else { none }
+  Outlook { ..plain, garden: @garden_at_vote(), blocked }
+}
+
 // This is what the screen shows before a vote.
-pub fn Chase.intention(self, neighbor: Neighbor) -> Intention { @outlook(neighbor).intention() }
+pub fn Chase.intention(self, neighbor: Neighbor) -> Intention {
+  spec unaided = @plain_outlook(neighbor).intention()
+
+  // A block always hides what that head wanted, and never sways the other head.
+  claim if @trick == :block(neighbor) and unaided.lure is some(hidden) {
+    result.lure?.direction != hidden.direction
+  }
+
+  claim if @trick is some(:block(other)) and other != neighbor { result == unaided }
+  claim if @trick is none { result == unaided }
+
+  @outlook(neighbor).intention()
+}
 
 pub fn Chase.ballot(self, lion: Direction) -> Ballot {
   // The votes that are cast are the ones that were shown.
@@ -55,16 +127,29 @@ pub fn Chase.after(self, lion: Direction) -> Chase {
 
   // The body goes one step in the direction that was decided, unless something solid is there.
   claim result.heading == @ballot(lion).decide(@heading)
-  claim result.chimera == (@garden.step(@chimera, result.heading) else @chimera)
+  claim result.chimera == (@garden_at_vote().step(@chimera, result.heading) else @chimera)
   claim result.daylight == @daylight - 1
 
   // A tail that's been stepped on doesn't get away.
   claim if result.chimera == @tail { result.tail == @tail }
 
+  // A trick lasts for one vote, and is paid for exactly once.
+  claim result.trick is none
+  claim @allowance.blocks - result.allowance.blocks == if @trick is some(:block(_)) { 1 } else { 0 }
+  claim @allowance.roars - result.allowance.roars == if @trick is some(:roar(_)) { 1 } else { 0 }
+
   var next = self
+  next.trick = none
+  next.garden = @garden_at_vote()
+  match @trick {
+    some(:block(_)) => next.allowance.blocks -= 1
+    some(:roar(_)) => next.allowance.roars -= 1
+    none => {}
+  }
+
   next.heading = @ballot(lion).decide(@heading)
   next.daylight -= 1
-  if @garden.step(@chimera, next.heading) is some(spot) {
+  if next.garden.step(@chimera, next.heading) is some(spot) {
     next.chimera = spot
     next.garden.clear(spot)  // The goat eats a flower, and the serpent drains a stone's warmth.
   }

@@ -24,6 +24,19 @@ pub fn Garden.step(self, from: Spot, direction: Direction) -> Spot? {
   if @at(to).is_solid { none } else { to }
 }
 
+// Returns the nearest peacock, flower or stone in a straight line, unless a hedge comes first.
+pub fn Garden.first_thing(self, from: Spot, direction: Direction) -> Spot? {
+  claim if result is some(spot) { @at(spot) != :hedge and @at(spot) != :lawn }
+
+  for distance in 1..grid.width {
+    spot = try from.away(direction, distance)
+    if @at(spot) == :hedge { return none }
+    if @at(spot) != :lawn { return spot }
+  }
+
+  none
+}
+
 // A garden and where the chase starts in it.
 pub data Plan { garden: Garden, chimera: Spot, heading: Direction, tail: Spot }
   where not garden.at(chimera).is_solid and not garden.at(tail).is_solid

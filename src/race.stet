@@ -1,5 +1,5 @@
 // A chase from its start: every step that was taken, and how things stand now.
-import ./chase { Chase }
+import ./chase { Chase, Refusal, Trick }
 import ./grid { Direction }
 import ./vote { Ballot }
 
@@ -10,6 +10,9 @@ pub fn Step.is_bump(self) -> Bool { @after.chimera == @before.chimera }
 pub type Race { pub readonly steps: List<Step> = [], pub readonly now: Chase }
 
 pub fn Race.new(start: Chase) -> Race { Race { now: start } }
+
+pub fn Race.prepare(edit self, trick: Trick) -> Refusal? { @now.prepare(trick) }
+pub fn Race.drop_trick(edit self) { @now.drop_trick() }
 
 pub fn Race.vote(edit self, lion: Direction) {
   // Nothing moves after the catch or sunset. Until then, every vote is held and recorded.
