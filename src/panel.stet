@@ -1,7 +1,7 @@
 // Draws the three heads and their votes, beside the garden.
 import extra/tui { Frame }
 import ./board
-import ./chase { Chase }
+import ./chase { Allowance, Chase }
 import ./grid { Direction }
 import ./neighbors { Neighbor }
 import ./palette { bold, ink }
@@ -35,7 +35,7 @@ fn draw_head(edit frame: Frame, head: Head, title: Str, first: Str, second: Str)
   frame.put(text_left, row + 2, second, ink(palette.cream))
 }
 
-pub fn draw_neighbors(edit frame: Frame, chase: Chase) {
+fn draw_neighbors(edit frame: Frame, chase: Chase) {
   for neighbor in Neighbor.all {
     intention = chase.intention(neighbor)
     title = words.arrow(intention.direction)
@@ -47,13 +47,31 @@ pub fn draw_neighbors(edit frame: Frame, chase: Chase) {
   }
 }
 
-pub fn draw_lion(edit frame: Frame) { draw_head(edit frame, :lion, "(you)", "", "") }
+fn draw_lion(edit frame: Frame, allowance: Allowance) {
+  blocks = allowance.blocks.with_noun("block", "blocks")
+  draw_head(edit frame, :lion, "(you)", blocks, allowance.roars.with_noun("roar", "roars"))
+}
+
+pub fn draw_heads(edit frame: Frame, chase: Chase) {
+  draw_neighbors(edit frame, chase)
+  draw_lion(edit frame, chase.allowance)
+
+  mane = bold(palette.of_head(:lion))
+  match chase.trick {
+    some(:block(neighbor)) => frame.put(left, row_of(neighbor.head) + 1, `{{|}}`, mane)
+    some(:roar(_)) => {
+      frame.put(left, row_of(:lion) + 1, `{>.<}`, mane)
+      frame.put(left, row_of(:lion) + 2, `{(O)}`, mane)
+    }
+    none => {}
+  }
+}
 
 // Lists what each of the lion's four votes would do. Those that get their way stand out.
 pub fn draw_forecast(edit frame: Frame, chase: Chase) {
   for index, lion in Direction.all {
     gets_way = chase.ballot(lion).decide(chase.heading) == lion
-      and chase.garden.step(chase.chimera, lion) is not none
+      and chase.garden_at_vote().step(chase.chimera, lion) is not none
     style = if gets_way { bold(palette.of_head(:lion)) } else { ink(palette.faint) }
     line = "{words.arrow(lion)} {words.forecast(chase, lion)}"
     frame.put(left, top + 3 * rows_per_head + index, line, style)

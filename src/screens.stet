@@ -34,9 +34,12 @@ pub fn play(app: App) -> Frame {
   var frame = blank((columns, rows))
   now = app.race.now
   board.draw(edit frame, now)
-  panel.draw_lion(edit frame)
-  panel.draw_neighbors(edit frame, now)
-  if app.race.steps.last() is some(step) {
+  panel.draw_heads(edit frame, now)
+  if app.refusal is some(refusal) {
+    frame.put(1, report_row, words.excuse(refusal), ink(palette.alarm))
+  } else if words.trick(now) is some(trick) {
+    frame.put(1, report_row, "{trick} Now vote.", ink(palette.of_head(:lion)))
+  } else if app.race.steps.last() is some(step) {
     frame.put(1, report_row, words.report(step), ink(palette.cream))
   }
 
@@ -46,6 +49,11 @@ pub fn play(app: App) -> Frame {
     some(:sunset) => frame.put(1, report_row + 1, "The sun has set.", bold(palette.alarm))
   }
 
-  draw_keys(edit frame, [("←↑↓→", "vote"), ("q", "quit")])
+  draw_keys(edit frame, [
+    ("←↑↓→", "vote"),
+    ("g/s", "block Goat/Serpent"),
+    ("r", "roar"),
+    ("q", "quit"),
+  ])
   frame
 }

@@ -22,6 +22,13 @@ fn pressed_direction() -> Direction? {
   none
 }
 
+fn handle_play_keys(edit app: App) {
+  if pressed_direction() is some(direction) { app.vote(direction) }
+  if ui.is_pressed(:char('g')) { app.toggle_block(:goat) }
+  if ui.is_pressed(:char('s')) { app.toggle_block(:serpent) }
+  if ui.is_pressed(:char('r')) { app.aim_roar() }
+}
+
 // This runs again after every key or timer, so the state changes only inside a handler.
 pub fn show(edit app: App) {
   if ui.is_pressed(:char('q')) { ui.quit() }
@@ -33,7 +40,7 @@ pub fn show(edit app: App) {
       return
     }
 
-    if pressed_direction() is some(direction) { app.race.vote(direction) }
+    handle_play_keys(edit app)
 
     ui.canvas((edit frame) => {
       frame.put_frame(0, 0, screens.blank((columns, rows)))

@@ -1,5 +1,5 @@
 // A Session runs the view with no terminal.
-import ./chase { Chase }
+import ./chase { Allowance, Chase }
 import ./garden { Plan }
 import ./race { Race }
 
@@ -7,7 +7,7 @@ const up = "\x1b[A"
 const right = "\x1b[C"
 
 fn app_in(drawing: Str, daylight: Size = 9) -> App {
-  App { race: Race(Chase(Plan(drawing), daylight)) }
+  App { race: Race(Chase(Plan(drawing), daylight, Allowance { blocks: 1, roars: 1 })) }
 }
 
 // Returns the text on the screen after these keys are typed.
@@ -51,4 +51,31 @@ test "no vote is cast while the terminal is too small" {
   var app = app_in(crossing)
   expect type_keys(edit app, "l", each((79, 24), (80, 23))).contains("needs 80 columns and 24 rows")
   expect app.race.steps.is_empty()
+}
+
+test "a block's effect is shown before the vote, and its key takes it back" {
+  expect screen_after(app_in("Rw.^.dT"), "g")
+    .contains(each("Lion blocks Goat's view.", "Goat →", "→ wins with Goat", "1 block"))
+  expect screen_after(app_in("Hd.^.wT"), "sl")
+    .contains(each("Lion and Serpent outvoted Goat: →", "0 blocks"))
+  expect screen_after(app_in(crossing), each("gg", "ss", "gss"))
+    == screen_after(app_in(crossing), "")
+}
+
+test "r aims at each thing in turn, and then at nothing" {
+  expect screen_after(app_in(crossing), "r").contains("Lion roars a hot stone over the wall.")
+  expect screen_after(app_in(crossing), "rr").contains("Lion roars a daisy over the wall.")
+  expect screen_after(app_in(crossing), "rrr") == screen_after(app_in(crossing), "")
+}
+
+test "the forecast knows that a roar will clear the way" {
+  expect screen_after(app_in(">PT"), "").contains("→ bumps, stays put")
+  expect screen_after(app_in(">PT"), "r").contains("→ all agree")
+}
+
+test "the screen says why a trick was refused, until the next move" {
+  expect screen_after(app_in(">...T"), "g").contains("nothing worth hiding")
+  expect screen_after(app_in(">...T"), "r").contains("in line to roar at")
+  expect screen_after(app_in(">.ddT"), "rlr").contains("no roars left")
+  expect not screen_after(app_in(">...T"), "gl").contains("nothing worth hiding")
 }

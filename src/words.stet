@@ -1,5 +1,5 @@
 // How the game puts directions, heads and votes into words.
-import ./chase { Chase }
+import ./chase { Chase, Refusal }
 import ./grid { Direction }
 import ./race { Step }
 import ./vote { Head }
@@ -15,6 +15,22 @@ pub table name(head: Head) -> Str {
   :lion    => "Lion"
   :goat    => "Goat"
   :serpent => "Serpent"
+}
+
+pub table excuse(refusal: Refusal) -> Str {
+  :chase_over         => "The chase is over."
+  :no_blocks          => "You have no blocks left in this garden."
+  :no_roars           => "You have no roars left in this garden."
+  :nothing_to_hide    => "That head sees nothing worth hiding."
+  :nothing_to_roar_at => "There's no peacock, flower or stone in line to roar at."
+}
+
+// Says what the lion does before this vote, if anything.
+pub fn trick(chase: Chase) -> Text? {
+  match try chase.trick {
+    :block(neighbor) => "Lion blocks {name(neighbor.head)}'s view."
+    :roar(_) => "Lion roars a {chase.garden.at(try chase.roar_target()).noun} over the wall."
+  }
 }
 
 // Says who outvoted whom, and where that took the body.
@@ -36,7 +52,7 @@ pub fn report(step: Step) -> Text {
 pub fn forecast(chase: Chase, lion: Direction) -> Text {
   ballot = chase.ballot(lion)
   way = ballot.decide(chase.heading)
-  if chase.garden.step(chase.chimera, way) is none { return "bumps, stays put" }
+  if chase.garden_at_vote().step(chase.chimera, way) is none { return "bumps, stays put" }
 
   match ballot.verdict() {
     :unanimous => "all agree"
