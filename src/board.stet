@@ -3,6 +3,7 @@ import extra/tui { Color, Frame, Style }
 import ./chase { Chase }
 import ./garden { Garden, Tile }
 import ./grid { Direction, Spot }
+import ./neighbors { Neighbor }
 import ./palette
 import ./words
 
@@ -80,14 +81,48 @@ fn draw_chimera(edit frame: Frame, spot: Spot, heading: Direction) {
   put(edit frame, spot, 0, 1, "╰─{words.arrow(heading)}─╯", body)
 }
 
-// The tail takes only the top row, so that a flower or a stone under it still shows.
-fn draw_tail(edit frame: Frame, spot: Spot) {
+// The tail takes only the top row, so that a flower or a stone under it still shows. It coils
+// up when it's about to hop.
+fn draw_tail(edit frame: Frame, chase: Chase) {
   style = Style { color: palette.night, background: palette.of_head(:lion), bold: true }
-  put(edit frame, spot, 0, 0, "~~~~§", style)
+  put(edit frame, chase.tail, 0, 0, if chase.is_tail_rested { `/\/\§` } else { "~~~~§" }, style)
+}
+
+// Each head's marks have their own part of a spot, so that both show when they look the same way.
+table mark_offset(neighbor: Neighbor, direction: Direction) -> (Int, Int) {
+  :goat    | :north or :south => (0, 0)
+  :serpent | :north or :south => (4, 0)
+  :goat    | :east or :west   => (2, 0)
+  :serpent | :east or :west   => (2, 1)
+}
+
+// Draws arrows along a head's line of sight, and brackets around the thing that it wants.
+fn draw_gaze(edit frame: Frame, chase: Chase, neighbor: Neighbor) {
+  lure = chase.intention(neighbor).lure else return
+  (column, row) = mark_offset(neighbor, lure.direction)
+  for distance in 1..=lure.distance {
+    spot = chase.chimera.away(lure.direction, distance) else panic("a lure is outside the walls")
+    style = Style { color: palette.of_head(neighbor.head), background: lawn_at(spot), bold: true }
+    if distance == lure.distance {
+      put(edit frame, spot, 0, 1, "[", style)
+      put(edit frame, spot, spot_columns - 1, 1, "]", style)
+    } else if chase.garden.at(spot) == :lawn {
+      put(edit frame, spot, column, row, words.arrow(lure.direction), style)
+    }
+  }
+}
+
+// Labels the thing that the lion is about to hide or roar away.
+fn draw_trick(edit frame: Frame, chase: Chase) {
+  style = Style { color: palette.night, background: palette.alarm, bold: true }
+  if chase.roar_target() is some(spot) { put(edit frame, spot, 0, 1, "ROAR!", style) }
+  if chase.block_target() is some(spot) { put(edit frame, spot, 0, 1, "BLOCK", style) }
 }
 
 pub fn draw(edit frame: Frame, chase: Chase) {
   draw_garden(edit frame, chase.garden)
-  draw_tail(edit frame, chase.tail)
+  for neighbor in Neighbor.all { draw_gaze(edit frame, chase, neighbor) }
+  draw_trick(edit frame, chase)
+  draw_tail(edit frame, chase)
   draw_chimera(edit frame, chase.chimera, chase.heading)
 }

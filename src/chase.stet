@@ -83,6 +83,12 @@ pub fn Chase.roar_target(self) -> Spot? {
   if @trick is some(:roar(direction)) { @garden.first_thing(@chimera, direction) } else { none }
 }
 
+pub fn Chase.block_target(self) -> Spot? {
+  some(:block(neighbor)) = @trick else return none
+  lure = try @plain_outlook(neighbor).intention().lure
+  @chimera.away(lure.direction, lure.distance)
+}
+
 // The garden as it will be at the vote, once any roar has done its work.
 pub fn Chase.garden_at_vote(self) -> Garden {
   var garden = @garden
