@@ -11,6 +11,9 @@ pub type Race { pub readonly steps: List<Step> = [], pub readonly now: Chase }
 
 pub fn Race.new(start: Chase) -> Race { Race { now: start } }
 
+// The steps of daylight that the race began with.
+pub fn Race.day(self) -> Size { @steps.size + @now.daylight }
+
 pub fn Race.prepare(edit self, trick: Trick) -> Refusal? { @now.prepare(trick) }
 pub fn Race.drop_trick(edit self) { @now.drop_trick() }
 

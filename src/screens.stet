@@ -4,6 +4,7 @@ import ./app { App }
 import ./board
 import ./palette { bold, ink }
 import ./panel
+import ./sky
 import ./words
 
 pub const columns = 80
@@ -33,6 +34,7 @@ fn draw_keys(edit frame: Frame, keys: [(Str, Str)]) {
 pub fn play(app: App) -> Frame {
   var frame = blank((columns, rows))
   now = app.race.now
+  sky.draw(edit frame, "The palace garden", now.daylight, app.race.day())
   board.draw(edit frame, now)
   panel.draw_heads(edit frame, now)
   if app.refusal is some(refusal) {

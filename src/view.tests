@@ -79,3 +79,8 @@ test "the screen says why a trick was refused, until the next move" {
   expect screen_after(app_in(">.ddT"), "rlr").contains("no roars left")
   expect not screen_after(app_in(">...T"), "gl").contains("nothing worth hiding")
 }
+
+test "a vote brings sunset a step nearer, and a trick doesn't" {
+  expect screen_after(app_in(crossing), "gr").contains("Sunset in 9 steps")
+  expect screen_after(app_in(crossing), each("l", "gl")).contains("Sunset in 8 steps")
+}
