@@ -1,27 +1,32 @@
 // The state of the interface. This module knows nothing about the screen.
-import ./chase { Allowance, Chase, Refusal, Trick }
-import ./garden { Plan }
+import ./chase { Refusal, Trick }
 import ./grid { Direction }
+import ./levels { LevelIndex }
 import ./neighbors { Neighbor }
 import ./race { Race }
 
-const first_garden = """
-  ###########
-  #.d.#...w.#
-  #.#.#.###.#
-  #>......T.#
-  #.#.###.#.#
-  #...###...#
-  ###########
-  """
-
 pub data App {
+  level: LevelIndex,
   race: Race,
   refusal: Refusal? = none,  // why the last key did nothing
 }
 
-pub fn App.new() -> App {
-  App { race: Race(Chase(Plan(first_garden), 14, Allowance { blocks: 1, roars: 1 })) }
+pub fn App.new() -> App { App { level: 0, race: Race(levels.all[0].start()) } }
+
+// Starts a race from the beginning.
+pub fn App.enter(edit self, level: LevelIndex) {
+  @level = level
+  @race = Race(levels.all[level].start())
+  @refusal = none
+}
+
+// A catch leads to the next garden, and sunset to another try at this one.
+pub fn App.move_on(edit self) {
+  match @race.now.ending() {
+    some(:caught) => @enter((@level + 1) % levels.count)
+    some(:sunset) => @enter(@level)
+    none => {}
+  }
 }
 
 pub fn App.vote(edit self, direction: Direction) {

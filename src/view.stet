@@ -27,6 +27,8 @@ fn handle_play_keys(edit app: App) {
   if ui.is_pressed(:char('g')) { app.toggle_block(:goat) }
   if ui.is_pressed(:char('s')) { app.toggle_block(:serpent) }
   if ui.is_pressed(:char('r')) { app.aim_roar() }
+  if ui.is_pressed(:char('n')) { app.enter(app.level) }
+  if ui.is_pressed(:enter) { app.move_on() }
 }
 
 // This runs again after every key or timer, so the state changes only inside a handler.
@@ -44,7 +46,7 @@ pub fn show(edit app: App) {
 
     ui.canvas((edit frame) => {
       frame.put_frame(0, 0, screens.blank((columns, rows)))
-      frame.put_frame((columns - screens.columns) / 2, (rows - screens.rows) / 2, screens.play(app))
+      frame.put_frame((columns - screens.columns) / 2, (rows - screens.rows) / 2, screens.draw(app))
     })
   })
 }

@@ -7,7 +7,7 @@ const up = "\x1b[A"
 const right = "\x1b[C"
 
 fn app_in(drawing: Str, daylight: Size = 9) -> App {
-  App { race: Race(Chase(Plan(drawing), daylight, Allowance { blocks: 1, roars: 1 })) }
+  App { ..App.new(), race: Race(Chase(Plan(drawing), daylight, Allowance { blocks: 1, roars: 1 })) }
 }
 
 // Returns the text on the screen after these keys are typed.
@@ -83,4 +83,17 @@ test "the screen says why a trick was refused, until the next move" {
 test "a vote brings sunset a step nearer, and a trick doesn't" {
   expect screen_after(app_in(crossing), "gr").contains("Sunset in 9 steps")
   expect screen_after(app_in(crossing), each("l", "gl")).contains("Sunset in 8 steps")
+}
+
+const first_win = "jjlljjlllk"
+
+test "Enter leads on after a catch, tries again after sunset, and otherwise does nothing" {
+  expect screen_after(App.new(), first_win).contains("That took 10 steps, and par is 10.")
+  expect screen_after(App.new(), "{first_win}\r").contains("2. The Rose Walk")
+  expect screen_after(App.new(), "{"k".repeat(14)}\r") == screen_after(App.new(), "")
+  expect screen_after(App.new(), "j\r") == screen_after(App.new(), "j")
+}
+
+test "n starts the garden afresh" {
+  expect screen_after(App.new(), "jjln") == screen_after(App.new(), "")
 }
