@@ -9,7 +9,8 @@ SPEC.md leaves these open. Each has the answer that the game uses today.
 - **What if a split sends the body straight into a hedge?** "Always" wins: the chimera bumps its
   noses, stays where it is, and loses a step of daylight.
 - **What is a wrong turn?** A step that didn't go the way the lion voted, that bumped into
-  something, or that led away from the tail. So the lion can be on the winning side of one.
+  something, or that led away from the tail. So the lion can be on the winning side of one. The step
+  that catches the tail is never one.
 - **How often can the lion block or roar?** Once between two votes, from a small allowance that
   each garden sets. With no allowance to run out, the lion could hardly ever be outvoted.
 
