@@ -4,8 +4,12 @@ import ./grid { Direction }
 import ./levels { LevelIndex }
 import ./neighbors { Neighbor }
 import ./race { Race }
+import ./replay { Replay }
+
+pub type Screen = race | replay(Replay)
 
 pub data App {
+  screen: Screen = :race,
   level: LevelIndex,
   race: Race,
   refusal: Refusal? = none,  // why the last key did nothing
@@ -27,6 +31,10 @@ pub fn App.move_on(edit self) {
     some(:sunset) => @enter(@level)
     none => {}
   }
+}
+
+pub fn App.watch_replay(edit self) {
+  if Replay(@race.steps) is some(film) { @screen = :replay(film) }
 }
 
 pub fn App.vote(edit self, direction: Direction) {

@@ -5,6 +5,7 @@ import ./chase { Allowance, Chase }
 import ./grid { Direction }
 import ./neighbors { Neighbor }
 import ./palette { bold, ink }
+import ./race { Step }
 import ./vote { Head }
 import ./words
 
@@ -12,6 +13,7 @@ const left = board.columns + 2
 const text_left = left + 7
 const top = board.top + 1
 const rows_per_head = 4
+const votes_top = top + 3 * rows_per_head
 
 table portrait(head: Head) -> [Str; 3] {
   :lion    => [`{\|/}`, `{o.o}`, `{_w_}`]
@@ -74,6 +76,20 @@ pub fn draw_forecast(edit frame: Frame, chase: Chase) {
       and chase.garden_at_vote().step(chase.chimera, lion) is not none
     style = if gets_way { bold(palette.of_head(:lion)) } else { ink(palette.faint) }
     line = "{words.arrow(lion)} {words.forecast(chase, lion)}"
-    frame.put(left, top + 3 * rows_per_head + index, line, style)
+    frame.put(left, votes_top + index, line, style)
+  }
+}
+
+// Lists how each head voted at a step that's been taken, and how it fared.
+pub fn draw_ballot(edit frame: Frame, step: Step) {
+  for index, head in [Head.goat, :lion, :serpent] {
+    (fate, style) = match step.ballot.verdict() {
+      :outvoted(loser) if loser == head => ("outvoted", bold(palette.alarm))
+      :outvoted(_) | :unanimous => ("won", ink(palette.of_head(head)))
+      :split => ("tied", ink(palette.faint))
+    }
+
+    line = "{words.arrow(step.ballot.vote_of(head))} {words.name(head).pad_end(8)} {fate}"
+    frame.put(left, votes_top + index, line, style)
   }
 }

@@ -7,7 +7,15 @@ pub data Step { before: Chase, ballot: Ballot, after: Chase }
 
 pub fn Step.is_bump(self) -> Bool { @after.chimera == @before.chimera }
 
+spec fn Step.is_faithful(self) -> Bool {
+  @ballot.goat == @before.intention(:goat).direction
+    and @ballot.serpent == @before.intention(:serpent).direction
+    and @after.heading == @ballot.decide(@before.heading)
+}
+
 pub type Race { pub readonly steps: List<Step> = [], pub readonly now: Chase }
+  // The record is true: each step has the votes that were cast, and what came of them.
+  claim every step in @steps { step.is_faithful() }
 
 pub fn Race.new(start: Chase) -> Race { Race { now: start } }
 

@@ -6,6 +6,7 @@ import ./chase { Chase, Ending }
 import ./levels
 import ./palette { bold, ink }
 import ./panel
+import ./replay { Replay }
 import ./sky
 import ./words
 
@@ -71,6 +72,7 @@ fn play(app: App) -> Frame {
     ("←↑↓→", "vote"),
     ("g/s", "block"),
     ("r", "roar"),
+    ("p", "replay"),
     ("n", "new try"),
     ("q", "quit"),
   ])
@@ -96,11 +98,57 @@ fn outcome(app: App, ending: Ending) -> Frame {
     }
   }
 
+  wrong_turns = app.race.steps.count(step => replay.mishap(step) is not none)
+  offer = "Press p for the replay, with {wrong_turns.with_noun("wrong turn", "wrong turns")}."
+  frame.put(1, report_row + 3, offer, ink(palette.cream))
+
   onward = if ending == :caught { "go on" } else { "try again" }
-  draw_keys(edit frame, [("Enter", onward), ("q", "quit")])
+  draw_keys(edit frame, [("Enter", onward), ("p", "replay"), ("n", "new try"), ("q", "quit")])
+  frame
+}
+
+// Every step of the race in a row, with a mark under each wrong turn.
+fn draw_timeline(edit frame: Frame, film: Replay, row: Int) {
+  for index, step in film.steps {
+    is_wrong = replay.mishap(step) is not none
+    style = ink(if is_wrong { palette.alarm } else { palette.cream })
+    column = 1 + 2 * index
+    frame.put(column, row, words.arrow(step.after.heading), style)
+    if is_wrong { frame.put(column, row + 1, "!", style) }
+  }
+
+  frame.put(2 * film.at, row, "[", bold(gold))
+  frame.put(2 * film.at + 2, row, "]", bold(gold))
+}
+
+fn playback(app: App, film: Replay) -> Frame {
+  step = film.step()
+  var frame = scene(app, step.before)
+  panel.draw_ballot(edit frame, step)
+
+  position = "Replay {film.at + 1} of {film.steps.size}."
+  if replay.mishap(step) is some(mishap) {
+    frame.put(1, report_row, "{position} Wrong turn: {words.regret(mishap)}.", bold(palette.alarm))
+  } else {
+    frame.put(1, report_row, position, bold(palette.cream))
+  }
+
+  frame.put(1, report_row + 1, words.report(step), ink(palette.cream))
+  if words.trick(step.before) is some(trick) { frame.put(1, report_row + 2, trick, ink(gold)) }
+  draw_timeline(edit frame, film, report_row + 3)
+  draw_keys(edit frame, [
+    ("Space", if film.is_playing { "stop" } else { "play" }),
+    ("←→", "step"),
+    ("↑↓", "wrong turns"),
+    ("Esc", "back"),
+    ("q", "quit"),
+  ])
   frame
 }
 
 pub fn draw(app: App) -> Frame {
-  if app.race.now.ending() is some(ending) { outcome(app, ending) } else { play(app) }
+  match app.screen {
+    :race => if app.race.now.ending() is some(ending) { outcome(app, ending) } else { play(app) }
+    :replay(film) => playback(app, film)
+  }
 }

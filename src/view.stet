@@ -3,7 +3,10 @@ import extra/term_ui as ui
 import extra/tui { Key }
 import ./app { App }
 import ./grid { Direction }
+import ./replay { Replay }
 import ./screens
+
+const replay_pace = 600ms
 
 table keys_for(direction: Direction) -> [Key; 2] {
   :north => [:up, :char('k')]
@@ -22,13 +25,27 @@ fn pressed_direction() -> Direction? {
   none
 }
 
-fn handle_play_keys(edit app: App) {
+fn handle_race_keys(edit app: App) {
   if pressed_direction() is some(direction) { app.vote(direction) }
   if ui.is_pressed(:char('g')) { app.toggle_block(:goat) }
   if ui.is_pressed(:char('s')) { app.toggle_block(:serpent) }
   if ui.is_pressed(:char('r')) { app.aim_roar() }
   if ui.is_pressed(:char('n')) { app.enter(app.level) }
   if ui.is_pressed(:enter) { app.move_on() }
+  if ui.is_pressed(:char('p')) { app.watch_replay() }
+}
+
+fn handle_replay_keys(edit film: Replay) {
+  match pressed_direction() {
+    some(:east) => film.forward()
+    some(:west) => film.back()
+    some(:south) => film.next_wrong_turn()
+    some(:north) => film.previous_wrong_turn()
+    none => {}
+  }
+
+  if ui.is_pressed(:char(' ')) { film.toggle_playing() }
+  if film.is_playing and ui.every("replay", replay_pace) { film.tick() }
 }
 
 // This runs again after every key or timer, so the state changes only inside a handler.
@@ -42,7 +59,13 @@ pub fn show(edit app: App) {
       return
     }
 
-    handle_play_keys(edit app)
+    match edit app.screen {
+      :race => handle_race_keys(edit app)
+      :replay(film) => {
+        handle_replay_keys(edit film)
+        if ui.is_pressed(:escape) or ui.is_pressed(:char('p')) { app.screen = :race }
+      }
+    }
 
     ui.canvas((edit frame) => {
       frame.put_frame(0, 0, screens.blank((columns, rows)))

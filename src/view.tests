@@ -97,3 +97,40 @@ test "Enter leads on after a catch, tries again after sunset, and otherwise does
 test "n starts the garden afresh" {
   expect screen_after(App.new(), "jjln") == screen_after(App.new(), "")
 }
+
+test "the replay names who outvoted whom at each wrong turn" {
+  // The lion sides with the goat and goes astray, and is then dragged back.
+  expect screen_after(app_in(crossing), "hkp").contains(
+    each(
+      "Replay 1 of 2. Wrong turn: it led away from the tail.",
+      "Lion and Goat outvoted Serpent: ←",
+      "→ Serpent  outvoted",
+      "Sunset in 9 steps",
+    )
+  )
+  expect screen_after(app_in(crossing), "hkpj").contains(
+    each(
+      "Replay 2 of 2. Wrong turn: it wasn't your way.",
+      "Goat and Serpent outvoted Lion: →",
+      "↑ Lion     outvoted",
+      " ←[→]",
+    )
+  )
+}
+
+test "the replay shows the lion's tricks, and leaves the race as it was" {
+  expect screen_after(app_in(crossing), "glp").contains("Lion blocks Goat's view.")
+  expect screen_after(app_in(crossing), "hkplhp") == screen_after(app_in(crossing), "hk")
+}
+
+test "the replay plays by itself as far as the first wrong turn" {
+  var app = app_in(">......T"), session = ui.Session.new((80, 24)), shown = List<Int>()
+  session.send_keys("llklp")
+  for _ in 0..5 {
+    _ = session.render((edit provider) => with ui.View = edit provider { show(edit app) })
+    if app.screen is :replay(film) { shown.push(film.at) }
+    session.advance(replay_pace)
+  }
+
+  expect shown == [0, 1, 2, 2, 2]
+}

@@ -2,6 +2,7 @@
 import ./chase { Chase, Refusal }
 import ./grid { Direction }
 import ./race { Step }
+import ./replay { Mishap }
 import ./vote { Head }
 
 pub table arrow(direction: Direction) -> Str {
@@ -46,6 +47,12 @@ pub fn report(step: Step) -> Text {
 
   way = arrow(step.after.heading)
   if step.is_bump() { "{verdict}: {way}, bump! Three sore noses." } else { "{verdict}: {way}" }
+}
+
+pub table regret(mishap: Mishap) -> Str {
+  :bump      => "it went nowhere"
+  :overruled => "it wasn't your way"
+  :astray    => "it led away from the tail"
 }
 
 // Says what would come of the lion's vote.
