@@ -37,6 +37,13 @@ pub fn App.watch_replay(edit self) {
   if Replay(@race.steps) is some(film) { @screen = :replay(film) }
 }
 
+// Leaves the replay, to hold the vote that it was showing over again.
+pub fn App.take_over(edit self) {
+  if @screen is :replay(film) { @race.rewind(film.at) }
+  @screen = :race
+  @refusal = none
+}
+
 pub fn App.vote(edit self, direction: Direction) {
   @refusal = none
   @race.vote(direction)

@@ -41,3 +41,12 @@ pub fn Race.vote(edit self, lion: Direction) {
   @steps.push(step)
   @now = step.after
 }
+
+// Goes back to just before a step, and before any trick that came with it.
+pub fn Race.rewind(edit self, index: Size) {
+  require index < @steps.size
+
+  @now = @steps[index].before
+  @now.drop_trick()
+  @steps.truncate(index)
+}

@@ -140,6 +140,7 @@ fn playback(app: App, film: Replay) -> Frame {
     ("Space", if film.is_playing { "stop" } else { "play" }),
     ("←→", "step"),
     ("↑↓", "wrong turns"),
+    ("Enter", "vote again"),
     ("Esc", "back"),
     ("q", "quit"),
   ])

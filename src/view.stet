@@ -64,6 +64,7 @@ pub fn show(edit app: App) {
       :replay(film) => {
         handle_replay_keys(edit film)
         if ui.is_pressed(:escape) or ui.is_pressed(:char('p')) { app.screen = :race }
+        if ui.is_pressed(:enter) { app.take_over() }
       }
     }
 

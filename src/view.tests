@@ -134,3 +134,8 @@ test "the replay plays by itself as far as the first wrong turn" {
 
   expect shown == [0, 1, 2, 2, 2]
 }
+
+test "Enter in the replay goes back to that vote, with its daylight and tricks" {
+  expect screen_after(app_in(crossing), "glp\r") == screen_after(app_in(crossing), "")
+  expect screen_after(app_in(crossing, 2), "hrlpl\r") == screen_after(app_in(crossing, 2), "h")
+}
