@@ -6,19 +6,24 @@ import ./neighbors { Neighbor }
 import ./race { Race }
 import ./replay { Replay }
 
-pub type Screen = race | replay(Replay)
+pub type Screen = title | race | replay(Replay)
 
 pub data App {
-  screen: Screen = :race,
+  screen: Screen = :title,
   level: LevelIndex,
   race: Race,
-  refusal: Refusal? = none,  // why the last key did nothing
+  refusal: Refusal? = none,                            // why the last key did nothing
+  best: [Size?; levels.count] = [none; levels.count],  // the quickest catch in each garden
 }
 
 pub fn App.new() -> App { App { level: 0, race: Race(levels.all[0].start()) } }
 
+// Moves up or down the title page's list of gardens, which wraps around.
+pub fn App.browse(edit self, by: Int) { @level = (@level + by).floor_mod(levels.count) }
+
 // Starts a race from the beginning.
 pub fn App.enter(edit self, level: LevelIndex) {
+  @screen = :race
   @level = level
   @race = Race(levels.all[level].start())
   @refusal = none
@@ -27,7 +32,11 @@ pub fn App.enter(edit self, level: LevelIndex) {
 // A catch leads to the next garden, and sunset to another try at this one.
 pub fn App.move_on(edit self) {
   match @race.now.ending() {
-    some(:caught) => @enter((@level + 1) % levels.count)
+    some(:caught) => if LevelIndex.of(@level + 1) is some(next) {
+      @enter(next)
+    } else {
+      @screen = :title
+    }
     some(:sunset) => @enter(@level)
     none => {}
   }
@@ -47,6 +56,10 @@ pub fn App.take_over(edit self) {
 pub fn App.vote(edit self, direction: Direction) {
   @refusal = none
   @race.vote(direction)
+  if @race.now.ending() == :caught {
+    steps = @race.steps.size
+    @best[@level] = min(@best[@level] else steps, steps)
+  }
 }
 
 pub fn App.toggle_block(edit self, neighbor: Neighbor) {

@@ -15,7 +15,7 @@ const top = board.top + 1
 const rows_per_head = 4
 const votes_top = top + 3 * rows_per_head
 
-table portrait(head: Head) -> [Str; 3] {
+pub table portrait(head: Head) -> [Str; 3] {
   :lion    => [`{\|/}`, `{o.o}`, `{_w_}`]
   :goat    => [`\)_(/`, `(- -)`, ` \Y/ `]
   :serpent => [` ,-. `, `(: :)`, ` )v( `]

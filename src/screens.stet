@@ -4,10 +4,12 @@ import ./app { App }
 import ./board
 import ./chase { Chase, Ending }
 import ./levels
+import ./pages
 import ./palette { bold, ink }
 import ./panel
 import ./replay { Replay }
 import ./sky
+import ./vote { Head }
 import ./words
 
 pub const columns = 80
@@ -37,6 +39,51 @@ fn draw_keys(edit frame: Frame, keys: [(Str, Str)]) {
 
 fn draw_lines(edit frame: Frame, column: Int, top: Int, text: Str, style: Style) {
   for row, line in text.lines() { frame.put(column, top + row, line, style) }
+}
+
+fn draw_garden_list(edit frame: Frame, app: App, left: Int, top: Int) {
+  frame.put(left + 28, top, "par  best", ink(palette.faint))
+  for index, level in levels.all {
+    best: Text = match app.best[index] {
+      some(steps) => if steps == level.par { "{steps} *" } else { "{steps}" }
+      none => "-"
+    }
+
+    (pointer, style) = if index == app.level {
+      (">", bold(gold))
+    } else {
+      (" ", ink(palette.cream))
+    }
+
+    line = "{pointer} {index + 1}. {level.name.pad_end(23)} {level.par}  {best}"
+    frame.put(left, top + 1 + index, line, style)
+  }
+
+  if app.best.all(steps => steps is not none) {
+    frame.put(
+      left + 2,
+      top + levels.count + 2,
+      "All caught! The tail now wants a vote.",
+      bold(gold),
+    )
+  }
+}
+
+fn title(app: App) -> Frame {
+  var frame = blank((columns, rows))
+  draw_lines(edit frame, 24, 1, pages.banner.join("\n"), ink(gold))
+  frame.put(27, 4, "b y   y o u r   h e a d s", bold(palette.cream))
+  for index, head in [Head.goat, :lion, :serpent] {
+    portrait = panel.portrait(head).join("\n")
+    draw_lines(edit frame, 3 + 7 * index, 7, portrait, bold(palette.of_head(head)))
+  }
+
+  draw_lines(edit frame, 3, 10, pages.body.join("\n"), ink(gold))
+  frame.put(31, 13, `/\/\§`, bold(gold))
+  draw_lines(edit frame, 3, 17, pages.story, ink(palette.faint))
+  draw_garden_list(edit frame, app, 39, 7)
+  draw_keys(edit frame, [("↑↓", "choose a garden"), ("Enter", "play"), ("q", "quit")])
+  frame
 }
 
 // The sky, the garden and the heads, at one moment of the app's race.
@@ -74,6 +121,7 @@ fn play(app: App) -> Frame {
     ("r", "roar"),
     ("p", "replay"),
     ("n", "new try"),
+    ("Esc", "menu"),
     ("q", "quit"),
   ])
   frame
@@ -103,7 +151,13 @@ fn outcome(app: App, ending: Ending) -> Frame {
   frame.put(1, report_row + 3, offer, ink(palette.cream))
 
   onward = if ending == :caught { "go on" } else { "try again" }
-  draw_keys(edit frame, [("Enter", onward), ("p", "replay"), ("n", "new try"), ("q", "quit")])
+  draw_keys(edit frame, [
+    ("Enter", onward),
+    ("p", "replay"),
+    ("n", "new try"),
+    ("Esc", "menu"),
+    ("q", "quit"),
+  ])
   frame
 }
 
@@ -149,6 +203,7 @@ fn playback(app: App, film: Replay) -> Frame {
 
 pub fn draw(app: App) -> Frame {
   match app.screen {
+    :title => title(app)
     :race => if app.race.now.ending() is some(ending) { outcome(app, ending) } else { play(app) }
     :replay(film) => playback(app, film)
   }

@@ -25,6 +25,11 @@ fn pressed_direction() -> Direction? {
   none
 }
 
+fn handle_title_keys(edit app: App) {
+  if pressed_direction() is some(direction) { app.browse(direction.dy) }
+  if ui.is_pressed(:enter) { app.enter(app.level) }
+}
+
 fn handle_race_keys(edit app: App) {
   if pressed_direction() is some(direction) { app.vote(direction) }
   if ui.is_pressed(:char('g')) { app.toggle_block(:goat) }
@@ -33,6 +38,7 @@ fn handle_race_keys(edit app: App) {
   if ui.is_pressed(:char('n')) { app.enter(app.level) }
   if ui.is_pressed(:enter) { app.move_on() }
   if ui.is_pressed(:char('p')) { app.watch_replay() }
+  if ui.is_pressed(:escape) { app.screen = :title }
 }
 
 fn handle_replay_keys(edit film: Replay) {
@@ -60,6 +66,7 @@ pub fn show(edit app: App) {
     }
 
     match edit app.screen {
+      :title => handle_title_keys(edit app)
       :race => handle_race_keys(edit app)
       :replay(film) => {
         handle_replay_keys(edit film)

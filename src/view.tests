@@ -1,13 +1,20 @@
 // A Session runs the view with no terminal.
 import ./chase { Allowance, Chase }
 import ./garden { Plan }
+import ./levels
 import ./race { Race }
 
 const up = "\x1b[A"
+const escape = "\x1b"
 const right = "\x1b[C"
 
+fn first_garden() -> App { App { ..App.new(), screen: :race } }
+
 fn app_in(drawing: Str, daylight: Size = 9) -> App {
-  App { ..App.new(), race: Race(Chase(Plan(drawing), daylight, Allowance { blocks: 1, roars: 1 })) }
+  App {
+    ..first_garden(),
+    race: Race(Chase(Plan(drawing), daylight, Allowance { blocks: 1, roars: 1 })),
+  }
 }
 
 // Returns the text on the screen after these keys are typed.
@@ -22,7 +29,7 @@ fn screen_after(take app: App, keys: Str) -> Text { type_keys(edit app, keys) }
 const crossing = "#.\nd^.HT"
 
 test "the screen shows the chimera, its tail and the keys" {
-  expect screen_after(App.new(), "").contains(each("G L S", "~~~~§", "quit"))
+  expect screen_after(first_garden(), "").contains(each("G L S", "~~~~§", "quit"))
 }
 
 test "each head's intention and each vote's result are shown beforehand" {
@@ -88,14 +95,14 @@ test "a vote brings sunset a step nearer, and a trick doesn't" {
 const first_win = "jjlljjlllk"
 
 test "Enter leads on after a catch, tries again after sunset, and otherwise does nothing" {
-  expect screen_after(App.new(), first_win).contains("That took 10 steps, and par is 10.")
-  expect screen_after(App.new(), "{first_win}\r").contains("2. The Rose Walk")
-  expect screen_after(App.new(), "{"k".repeat(14)}\r") == screen_after(App.new(), "")
-  expect screen_after(App.new(), "j\r") == screen_after(App.new(), "j")
+  expect screen_after(first_garden(), first_win).contains("That took 10 steps, and par is 10.")
+  expect screen_after(first_garden(), "{first_win}\r").contains("2. The Rose Walk")
+  expect screen_after(first_garden(), "{"k".repeat(14)}\r") == screen_after(first_garden(), "")
+  expect screen_after(first_garden(), "j\r") == screen_after(first_garden(), "j")
 }
 
 test "n starts the garden afresh" {
-  expect screen_after(App.new(), "jjln") == screen_after(App.new(), "")
+  expect screen_after(first_garden(), "jjln") == screen_after(first_garden(), "")
 }
 
 test "the replay names who outvoted whom at each wrong turn" {
@@ -138,4 +145,36 @@ test "the replay plays by itself as far as the first wrong turn" {
 test "Enter in the replay goes back to that vote, with its daylight and tricks" {
   expect screen_after(app_in(crossing), "glp\r") == screen_after(app_in(crossing), "")
   expect screen_after(app_in(crossing, 2), "hrlpl\r") == screen_after(app_in(crossing, 2), "h")
+}
+
+test "the title page opens any garden, and Esc returns to it" {
+  expect screen_after(App.new(), "").contains("> 1. The Kitchen Garden")
+  expect screen_after(App.new(), "k\r").contains(each("8. The King's Labyrinth", "G L S"))
+  expect screen_after(App.new(), "j\r{escape}").contains("> 2. The Rose Walk")
+}
+
+test "the title page keeps each garden's quickest catch" {
+  var app = App.new()
+  app.best[0] = each(10, 12)
+  expect type_keys(edit app, "\r{first_win}{escape}").contains("10  10 *")
+
+  var slower = App { ..app_in(">...T"), best: [3; levels.count] }
+  _ = type_keys(edit slower, "llll")
+  expect slower.race.now.ending() == :caught and slower.best[0] == 3
+}
+
+test "the whole game can be played through at par" {
+  wins = [
+    first_win,
+    "gllkklljjll",
+    "rkjllrklkllllk",
+    "shkkrkkkkhhhjjjl",
+    "llrrjjjjgjjllkkllgkk",
+    "rllkrllkglklkhhkkll",
+    "llljlrrllgjjjjshhhrhj",
+    "rljsllkgllkkkhhhhjhhsk",
+  ]
+  var app = App.new()
+  expect type_keys(edit app, "\r{wins.join("\r")}\r").contains("All caught!")
+  for index, level in levels.all { expect app.best[index] == level.par }
 }

@@ -1,6 +1,6 @@
 // Types into the built program, PROGRAM, on a terminal of its own, and checks what it draws.
 //
-// Keep this to starting, a key or two and quitting. Test whole screens with a ui.Session.
+// Keep this to starting, one garden and quitting. Test whole screens with a ui.Session.
 import exec
 import net
 import settings
@@ -29,7 +29,11 @@ fn main() {
   :started(child) = exec.start(program, options) else panic("it didn't start")
   terminal = Exec.stream(child, :input) else panic("it has no terminal")
   var screen = tui.Pane.new(80, 24, 0)
-  wait_for(terminal, edit screen, "G L S")
+  wait_for(terminal, edit screen, "choose a garden")
+  terminal.add("\rjjlljjlllk".bytes)
+  wait_for(terminal, edit screen, "Caught it!")
+  terminal.add("p".bytes)
+  wait_for(terminal, edit screen, "[→]")  // The replay has reached its third step by itself.
   terminal.add("q".bytes)
 
   // Read to the end, since it can't end while the terminal's buffer is full.
