@@ -10,6 +10,7 @@ pub type Screen = title | race | replay(Replay)
 
 pub data App {
   screen: Screen = :title,
+  is_reading_rules: Bool = false,  // They cover the screen, which waits.
   level: LevelIndex,
   race: Race,
   refusal: Refusal? = none,                            // why the last key did nothing

@@ -1,4 +1,4 @@
-// What the title page says.
+// What the title page and the rules page say.
 
 pub const banner = [
   "█▀█ █ █ ▀█▀ █ █ █▀█ ▀█▀ █▀▀ █▀▄",
@@ -20,4 +20,24 @@ pub const story = """
   palace gardens. You'd go after
   it, but the other two heads
   insist on a vote.
+  """
+
+pub const rules = """
+  You are the lion. Step onto your tail before sunset. It hops away after
+  every second vote, and coils up just before it does.
+
+  All three heads vote on every step. Two matching votes decide it, and a
+  three-way split goes straight on, even into a hedge.
+
+  Goat votes for flowers:    a rose (@) before a daisy *
+  Serpent votes for stones:  a hot stone ≈≈≈ before a warm one ~
+
+  Between equals, the nearer wins. A head looks in four straight lines, as
+  far as a hedge or a peacock. If it sees nothing, it follows the path.
+
+  Before each vote you may use one trick, while they last:
+    g or s   Block Goat's or Serpent's view of what it wants, for one vote.
+    r        Roar away the nearest peacock, flower or stone in a line.
+  Press the key again to aim elsewhere or think better of it. You only pay
+  when you vote, which you do with the arrows or h j k l.
   """

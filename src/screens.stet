@@ -82,7 +82,20 @@ fn title(app: App) -> Frame {
   frame.put(31, 13, `/\/\§`, bold(gold))
   draw_lines(edit frame, 3, 17, pages.story, ink(palette.faint))
   draw_garden_list(edit frame, app, 39, 7)
-  draw_keys(edit frame, [("↑↓", "choose a garden"), ("Enter", "play"), ("q", "quit")])
+  draw_keys(edit frame, [
+    ("↑↓", "choose a garden"),
+    ("Enter", "play"),
+    ("?", "rules"),
+    ("q", "quit"),
+  ])
+  frame
+}
+
+fn rules() -> Frame {
+  var frame = blank((columns, rows))
+  frame.put(3, 1, "The rules of the house", bold(gold))
+  draw_lines(edit frame, 3, 3, pages.rules, ink(palette.cream))
+  draw_keys(edit frame, [("Esc", "back"), ("q", "quit")])
   frame
 }
 
@@ -122,6 +135,7 @@ fn play(app: App) -> Frame {
     ("p", "replay"),
     ("n", "new try"),
     ("Esc", "menu"),
+    ("?", "rules"),
     ("q", "quit"),
   ])
   frame
@@ -202,6 +216,8 @@ fn playback(app: App, film: Replay) -> Frame {
 }
 
 pub fn draw(app: App) -> Frame {
+  if app.is_reading_rules { return rules() }
+
   match app.screen {
     :title => title(app)
     :race => if app.race.now.ending() is some(ending) { outcome(app, ending) } else { play(app) }

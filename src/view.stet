@@ -54,6 +54,24 @@ fn handle_replay_keys(edit film: Replay) {
   if film.is_playing and ui.every("replay", replay_pace) { film.tick() }
 }
 
+fn handle_keys(edit app: App) {
+  if ui.is_pressed(:char('?')) { app.is_reading_rules = not app.is_reading_rules }
+  if app.is_reading_rules {
+    if ui.is_pressed(:escape) or ui.is_pressed(:enter) { app.is_reading_rules = false }
+    return
+  }
+
+  match edit app.screen {
+    :title => handle_title_keys(edit app)
+    :race => handle_race_keys(edit app)
+    :replay(film) => {
+      handle_replay_keys(edit film)
+      if ui.is_pressed(:escape) or ui.is_pressed(:char('p')) { app.screen = :race }
+      if ui.is_pressed(:enter) { app.take_over() }
+    }
+  }
+}
+
 // This runs again after every key or timer, so the state changes only inside a handler.
 pub fn show(edit app: App) {
   if ui.is_pressed(:char('q')) { ui.quit() }
@@ -65,16 +83,7 @@ pub fn show(edit app: App) {
       return
     }
 
-    match edit app.screen {
-      :title => handle_title_keys(edit app)
-      :race => handle_race_keys(edit app)
-      :replay(film) => {
-        handle_replay_keys(edit film)
-        if ui.is_pressed(:escape) or ui.is_pressed(:char('p')) { app.screen = :race }
-        if ui.is_pressed(:enter) { app.take_over() }
-      }
-    }
-
+    handle_keys(edit app)
     ui.canvas((edit frame) => {
       frame.put_frame(0, 0, screens.blank((columns, rows)))
       frame.put_frame((columns - screens.columns) / 2, (rows - screens.rows) / 2, screens.draw(app))

@@ -178,3 +178,8 @@ test "the whole game can be played through at par" {
   expect type_keys(edit app, "\r{wins.join("\r")}\r").contains("All caught!")
   for index, level in levels.all { expect app.best[index] == level.par }
 }
+
+test "the race waits while the rules are shown" {
+  expect screen_after(App.new(), "?").contains("Two matching votes decide it")
+  expect screen_after(first_garden(), "j?jgn?") == screen_after(first_garden(), "j")
+}
