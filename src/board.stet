@@ -82,10 +82,11 @@ fn draw_chimera(edit frame: Frame, spot: Spot, heading: Direction) {
 }
 
 // The tail takes only the top row, so that a flower or a stone under it still shows. It coils
-// up when it's about to hop.
+// up when it's about to hop, and hangs from the three mouths once it's caught.
 fn draw_tail(edit frame: Frame, chase: Chase) {
   style = Style { color: palette.night, background: palette.of_head(:lion), bold: true }
-  put(edit frame, chase.tail, 0, 0, if chase.is_tail_rested { `/\/\§` } else { "~~~~§" }, style)
+  row = if chase.ending() == :caught { 1 } else { 0 }
+  put(edit frame, chase.tail, 0, row, if chase.is_tail_rested { `/\/\§` } else { "~~~~§" }, style)
 }
 
 // Each head's marks have their own part of a spot, so that both show when they look the same way.
@@ -123,6 +124,6 @@ pub fn draw(edit frame: Frame, chase: Chase) {
   draw_garden(edit frame, chase.garden)
   for neighbor in Neighbor.all { draw_gaze(edit frame, chase, neighbor) }
   draw_trick(edit frame, chase)
-  draw_tail(edit frame, chase)
   draw_chimera(edit frame, chase.chimera, chase.heading)
+  draw_tail(edit frame, chase)
 }

@@ -183,3 +183,8 @@ test "the race waits while the rules are shown" {
   expect screen_after(App.new(), "?").contains("Two matching votes decide it")
   expect screen_after(first_garden(), "j?jgn?") == screen_after(first_garden(), "j")
 }
+
+test "a catch shows in the garden and in the replay" {
+  expect screen_after(app_in(">.T"), "ll").contains(each("G L S", "~~~~§"))
+  expect screen_after(app_in(">.T"), "llpl").contains("All three agreed: →, onto the tail!")
+}

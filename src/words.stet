@@ -46,6 +46,7 @@ pub fn report(step: Step) -> Text {
   }
 
   way = arrow(step.after.heading)
+  if step.after.ending() == :caught { return "{verdict}: {way}, onto the tail!" }
   if step.is_bump() { "{verdict}: {way}, bump! Three sore noses." } else { "{verdict}: {way}" }
 }
 
