@@ -1,8 +1,9 @@
 // A Session runs the view with no terminal.
 import ./chase { Allowance, Chase }
 import ./garden { Plan }
-import ./levels
+import ./levels { LevelIndex }
 import ./race { Race }
+import ./words
 
 const up = "\x1b[A"
 const escape = "\x1b"
@@ -187,4 +188,60 @@ test "the race waits while the rules are shown" {
 test "a catch shows in the garden and in the replay" {
   expect screen_after(app_in(">.T"), "ll").contains(each("G L S", "~~~~§"))
   expect screen_after(app_in(">.T"), "llpl").contains("All three agreed: →, onto the tail!")
+}
+
+table Press | key: Str {
+  north     | "k"
+  east      | "l"
+  south     | "j"
+  west      | "h"
+  goat      | "g"
+  serpent   | "s"
+  roar      | "r"
+  replay    | "p"
+  play      | " "
+  enter     | "\r"
+  escape    | "\x1b"
+  new_try   | "n"
+  rules     | "?"
+  long_dash | "llllllllllll"
+}
+
+test "whatever is pressed, each step on record follows from the one before" (
+  level: LevelIndex,
+  presses: [Press; 24],
+) {
+  var app = App.new()
+  app.enter(level)
+  for press in presses {
+    expect type_keys(edit app, press.key).contains("q quit")
+    if app.screen is :title { continue }
+
+    var chase = levels.all[app.level].start()
+    for step in app.race.steps {
+      if step.before.trick is some(trick) { expect chase.prepare(trick) is none }
+      expect step.before == chase
+      chase = chase.after(step.ballot.lion)
+      expect step.after == chase
+    }
+  }
+}
+
+type TrickKeys = Int where 0 <= it < 5
+
+test "the arrows on the screen are the votes that are cast" (
+  level: LevelIndex,
+  moves: [(TrickKeys, Direction); 22],
+) {
+  var app = App.new()
+  app.enter(level)
+  for (trick, lion) in moves {
+    if app.race.now.ending() is not none { break }
+
+    screen = type_keys(edit app, ["", "g", "s", "r", "rr"][trick])
+    app.vote(lion)
+    step = app.race.steps.last() else panic("the vote wasn't recorded")
+    expect screen.contains("Goat {words.arrow(step.ballot.goat)}")
+    expect screen.contains("Serpent {words.arrow(step.ballot.serpent)}")
+  }
 }
