@@ -91,6 +91,16 @@ pub fn Chase.block_target(self) -> Spot? {
 
 // The garden as it will be at the vote, once any roar has done its work.
 pub fn Chase.garden_at_vote(self) -> Garden {
+  // Only a roar changes it. That removes one thing at most, and never a hedge.
+  claim every spot: Spot {
+    if result.at(spot) != @garden.at(spot) {
+      @trick is some(:roar(_))
+        and @roar_target() == spot
+        and @garden.at(spot) != :hedge
+        and result.at(spot) == :lawn
+    }
+  }
+
   var garden = @garden
   if @roar_target() is some(spot) { garden.clear(spot) }
   garden
@@ -98,6 +108,11 @@ pub fn Chase.garden_at_vote(self) -> Garden {
 
 // The mane covers the direction of whatever the blocked head wanted most.
 pub fn Chase.outlook(self, neighbor: Neighbor) -> Outlook {
+  // A head looks out from where the chimera stands, and only its own block covers its eyes.
+  claim result.neighbor == neighbor and result.from == @chimera
+  claim result.garden == @garden_at_vote()
+  claim result.blocked is none or @trick == :block(neighbor)
+
   plain = @plain_outlook(neighbor)
   blocked = if @trick == :block(neighbor) { plain.intention().lure?.direction } else { none }
   Outlook { ..plain, garden: @garden_at_vote(), blocked }
