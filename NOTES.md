@@ -23,3 +23,24 @@ SPEC.md leaves these open. Each has the answer that the game uses today.
 5. Every vote costs one step of daylight, and nothing moves after sunset or the catch.
 6. The replay shows what really happened, and names who outvoted whom at every wrong turn.
 7. Every garden can be won before sunset.
+
+## Other rules
+- A head looks along the four straight lines from the chimera, and sees past flowers, stones and the
+  tail.
+- A rose beats a daisy and a hot stone a warm one, at any distance. Between equals the nearer wins,
+  and a tie goes straight on, then to the head's own side (the goat's is left), and last of all back.
+- A block covers the whole direction of what that head wants most, for one vote. A head that then
+  sees nothing follows the path, which may lead that same way.
+- A roar removes the nearest peacock, flower or stone in a straight line for good, at any distance,
+  but not through a hedge.
+- A trick that has nothing to work on is refused, and costs nothing.
+- A flower or a stone is used up when the chimera steps on it.
+- After every second vote, the tail hops one spot to lengthen the walk to it, trying north, east,
+  south and then west. It stays put if it's cornered or can't be reached.
+- Sunset is counted in votes, not seconds, and comes four after par. A catch on the last one counts.
+- A step leads away from the tail if it shortens the walk neither around the peacocks nor through
+  them.
+- The replay stops at each wrong turn. Playing on from it gives back the daylight and tricks of that
+  moment, and forgets the later steps.
+- Every garden is open from the start. Best catches last until you quit, and nothing is saved.
+- While the terminal is smaller than 80 by 24, the game waits and only quitting works.
