@@ -41,6 +41,7 @@ It needs a UTF-8 terminal of at least 80 columns by 24 rows.
 ## What's only tested
 - Every garden can be won, its par is the quickest win, and all but the first need a trick. The
   tests search every way to play.
+- Which spot lies in a direction, what stops a step, and when a trick is allowed.
 - How ties are settled, how a head votes when it sees nothing, which thing a roar hits, how the tail
   flees, and which steps led away from it.
 - All the keys and drawing, including that the screen shows the real intentions, and that the
