@@ -1,6 +1,6 @@
 // One moment of a chase, and the rules that lead to the next.
 import ./garden { Garden, Plan }
-import ./grid { Direction, Spot }
+import ./grid { Direction, Distance, Spot }
 import ./neighbors { Intention, Neighbor, Outlook }
 import ./paths { Paths }
 import ./vote { Ballot }
@@ -79,7 +79,15 @@ pub fn Chase.prepare(edit self, trick: Trick) -> Refusal? {
 
 pub fn Chase.drop_trick(edit self) { @trick = none }
 
+pub spec fn Chase.is_roared_at(self, spot: Spot) -> Bool {
+  @trick is some(:roar(aim)) and any distance: Distance {
+    @garden.is_exposed(@chimera, aim, distance) and @chimera.is_in_line(spot, aim, distance)
+  }
+}
+
 pub fn Chase.roar_target(self) -> Spot? {
+  claim every spot: Spot { (result == spot) == @is_roared_at(spot) }
+
   if @trick is some(:roar(direction)) { @garden.first_thing(@chimera, direction) } else { none }
 }
 
@@ -101,6 +109,11 @@ pub fn Chase.garden_at_vote(self) -> Garden {
     }
   }
 
+  // A roar always hits the nearest thing in its line.
+  claim every spot: Spot {
+    result.at(spot) == if @is_roared_at(spot) { :lawn } else { @garden.at(spot) }
+  }
+
   var garden = @garden
   if @roar_target() is some(spot) { garden.clear(spot) }
   garden
@@ -120,7 +133,16 @@ pub fn Chase.outlook(self, neighbor: Neighbor) -> Outlook {
 
 // This is what the screen shows before a vote.
 pub fn Chase.intention(self, neighbor: Neighbor) -> Intention {
-  spec unaided = @plain_outlook(neighbor).intention()
+  // This doesn't call `plain_outlook`, so that the claims check it.
+  spec open_view = Outlook {
+    neighbor,
+    garden: @garden,
+    from: @chimera,
+    heading: @heading,
+    blocked: none,
+  }
+
+  spec unaided = open_view.intention()
 
   // A block always hides what that head wanted, and never sways the other head.
   claim if @trick == :block(neighbor) and unaided.lure is some(hidden) {
@@ -128,7 +150,26 @@ pub fn Chase.intention(self, neighbor: Neighbor) -> Intention {
   }
 
   claim if @trick is some(:block(other)) and other != neighbor { result == unaided }
-  claim if @trick is none { result == unaided }
+  claim if @trick is none { result == unaided and open_view.takes_the_best(result) }
+
+  // A blocked head takes the best of what's in sight in the other three directions.
+  spec blocked_view = Outlook { ..open_view, blocked: unaided.lure?.direction }
+  claim if @trick == :block(neighbor) {
+    result == blocked_view.intention() and blocked_view.takes_the_best(result)
+  }
+
+  // Under a roar, a head takes the best of what's left, including what the roar uncovers.
+  spec cleared_view = Outlook { ..open_view, garden: @garden_at_vote() }
+  claim if @trick is some(:roar(_)) {
+    result == cleared_view.intention() and cleared_view.takes_the_best(result)
+  }
+
+  // No head goes after the thing that's being roared away.
+  claim every spot: Spot {
+    if result.lure is some(lure) and @is_roared_at(spot) {
+      not @chimera.is_in_line(spot, lure.direction, lure.distance)
+    }
+  }
 
   @outlook(neighbor).intention()
 }

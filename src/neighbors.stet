@@ -42,10 +42,10 @@ pub spec fn Outlook.is_tempted_by(self, lure: Lure) -> Bool {
 }
 
 spec fn Outlook.is_clear(self, direction: Direction, distance: Distance) -> Bool {
-  @from.away(direction, distance) is some(spot)
-    and @garden.at(spot) != :hedge
-    and @garden.at(spot) != :peacock
+  @from.away(direction, distance) is some(spot) and @garden.is_open(spot)
 }
+
+spec fn Outlook.can_go(self, way: Direction) -> Bool { @is_clear(way, 1) }
 
 spec fn Neighbor.wants(self, tile: Tile) -> Bool {
   if self == :goat { tile is :daisy | :rose } else { tile is :warm_stone | :hot_stone }
@@ -57,6 +57,22 @@ spec fn is_more_tempting(one: Lure, other: Lure) -> Bool {
     one.distance < other.distance
   } else {
     one.tile is :rose | :hot_stone
+  }
+}
+
+// Straight on comes first, then the head's own side, then the other side, and last of all back.
+spec fn Outlook.rank(self, direction: Direction) -> Int {
+  own_side = if @neighbor == :goat { @heading.left() } else { @heading.right() }
+  if direction == @heading { return 0 }
+  if direction == own_side { return 1 }
+  if direction == @heading.back() { 3 } else { 2 }
+}
+
+// Whether this vote is for the most tempting thing in sight, if there's any.
+pub spec fn Outlook.takes_the_best(self, vote: Intention) -> Bool {
+  lure = vote.lure else return every other: Lure { not @is_tempted_by(other) }
+  @is_tempted_by(lure) and vote.direction == lure.direction and every other: Lure {
+    if @is_tempted_by(other) { not is_more_tempting(other, lure) }
   }
 }
 
@@ -74,7 +90,7 @@ fn Outlook.habit(self) -> [Direction; 4] {
 
 // Returns the most tempting thing that's in sight in one direction.
 fn Outlook.look(self, direction: Direction) -> Lure? {
-  claim if result is some(best) { @is_tempted_by(best) }
+  claim if result is some(best) { @is_tempted_by(best) and best.direction == direction }
   claim every other: Lure {
     if other.direction == direction and @is_tempted_by(other) {
       result is some(best) and not is_more_tempting(other, best)
@@ -86,7 +102,7 @@ fn Outlook.look(self, direction: Direction) -> Lure? {
   var best: Lure? = none
   for distance in 1..grid.width {
     invariant every nearer in 1..distance { @is_clear(direction, nearer) }
-    invariant if best is some(found) { @is_tempted_by(found) }
+    invariant if best is some(found) { @is_tempted_by(found) and found.direction == direction }
     invariant every other: Lure {
       if other.direction == direction and other.distance < distance and @is_tempted_by(other) {
         best is some(found) and not is_more_tempting(other, found)
@@ -120,6 +136,22 @@ pub fn Outlook.intention(self) -> Intention {
       result.lure is some(lure) and not is_more_tempting(other, lure)
     }
   }
+
+  // Of things that are just as tempting, it takes the one whose direction ranks first.
+  claim every other: Lure {
+    if @is_tempted_by(other) and result.lure is some(lure) and not is_more_tempting(lure, other) {
+      @rank(lure.direction) <= @rank(other.direction)
+    }
+  }
+
+  // With nothing in sight, it takes the open way that ranks first, or else faces ahead.
+  claim every way: Direction {
+    if result.lure is none and @can_go(way) {
+      @can_go(result.direction) and @rank(result.direction) <= @rank(way)
+    }
+  }
+
+  claim @can_go(result.direction) or result.direction == @heading
 
   [first, second, third, fourth] = @habit()
   favorite = @neighbor.choose(
