@@ -2,7 +2,7 @@
 import ./garden { Garden, Plan }
 import ./grid { Direction, Distance, Spot }
 import ./neighbors { Intention, Neighbor, Outlook }
-import ./paths { Paths }
+import ./paths { Paths, is_longer_walk, is_one_step }
 import ./vote { Ballot }
 
 pub type Ending = caught | sunset
@@ -33,6 +33,9 @@ pub type Chase {
   claim if @trick is some(:roar(_)) { @allowance.roars > 0 }
 
 pub fn Chase.new(plan: Plan, daylight: Size, allowance: Allowance = Allowance {}) -> Chase {
+  // The tail's first hop comes after the second vote.
+  claim not result.is_tail_rested and result.trick is none
+
   Chase {
     garden: plan.garden,
     chimera: plan.chimera,
@@ -195,6 +198,25 @@ pub fn Chase.after(self, lion: Direction) -> Chase {
   // A tail that's been stepped on doesn't get away.
   claim if result.chimera == @tail { result.tail == @tail }
 
+  // The garden loses what was roared at and what was stepped on, and nothing else.
+  claim every spot: Spot {
+    is_stepped_on = spot == result.chimera and spot != @chimera
+    result.garden.at(spot)
+      == if @is_roared_at(spot) or is_stepped_on { :lawn } else { @garden.at(spot) }
+  }
+
+  // The tail may hop only after every second vote, and then takes its first way of escape.
+  claim result.is_tail_rested != @is_tail_rested
+  claim if @is_tail_rested and result.chimera != @tail {
+    result.tail == hop(result.garden, @tail, result.chimera)
+  } else {
+    result.tail == @tail
+  }
+
+  // It never goes more than one spot, and never hands itself over.
+  claim result.tail == @tail
+    or (is_one_step(result.garden, @tail, result.tail) and result.tail != result.chimera)
+
   // A trick lasts for one vote, and is paid for exactly once.
   claim result.trick is none
   claim @allowance.blocks - result.allowance.blocks == if @trick is some(:block(_)) { 1 } else { 0 }
@@ -224,9 +246,23 @@ pub fn Chase.after(self, lion: Direction) -> Chase {
   next
 }
 
+// Whether the tail can hop this way, and would then be a longer walk from the chimera.
+spec fn is_escape(garden: Garden, tail: Spot, chimera: Spot, direction: Direction) -> Bool {
+  garden.step(tail, direction) is some(spot) and is_longer_walk(garden, chimera, spot, tail)
+}
+
+spec fn hop(garden: Garden, tail: Spot, chimera: Spot) -> Spot? {
+  if is_escape(garden, tail, chimera, :north) { return tail.away(:north) }
+  if is_escape(garden, tail, chimera, :east) { return tail.away(:east) }
+  if is_escape(garden, tail, chimera, :south) { return tail.away(:south) }
+  if is_escape(garden, tail, chimera, :west) { tail.away(:west) } else { tail }
+}
+
 // The tail hops to a spot that's a longer walk from the chimera. It stays put if it's cornered, or
 // if the chimera has no way to reach it.
 fn flee(garden: Garden, tail: Spot, chimera: Spot) -> Spot {
+  claim result == hop(garden, tail, chimera)
+
   paths = Paths(garden, chimera)
   for direction in Direction.all {
     if garden.step(tail, direction) is some(spot) and paths.is_farther(spot, tail) { return spot }

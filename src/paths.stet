@@ -18,12 +18,23 @@ pub spec fn is_one_step(garden: Garden, from: Spot, to: Spot) -> Bool {
   (to.x - from.x).abs() + (to.y - from.y).abs() == 1 and garden.is_open(to)
 }
 
+// Whether both spots can be reached, and some number of steps is enough for `than` but not `one`.
+pub spec fn is_longer_walk(garden: Garden, from: Spot, one: Spot, than: Spot) -> Bool {
+  (any steps: Int { can_walk(garden, from, one, steps) }) and any steps: Int {
+    can_walk(garden, from, than, steps) and not can_walk(garden, from, one, steps)
+  }
+}
+
 pub fn Paths.new(garden: Garden, from: Spot) -> Paths {
   // Each count is the shortest walk, and a spot has none only if no walk leads there.
   claim every to: Spot, limit: Int {
     result.is_within(to, limit) == can_walk(garden, from, to, limit)
   } by {
     is_shortest(result, garden, from, to, limit)
+  }
+
+  claim every one: Spot, than: Spot {
+    result.is_farther(one, than) == is_longer_walk(garden, from, one, than)
   }
 
   var steps: [[Int?; grid.width]; grid.height] = [[none; grid.width]; grid.height]
