@@ -1,7 +1,7 @@
 // One moment of a chase, and the rules that lead to the next.
 import ./garden { Garden, Plan }
 import ./grid { Direction, Distance, Spot }
-import ./neighbors { Intention, Neighbor, Outlook }
+import ./neighbors { Intention, Lure, Neighbor, Outlook }
 import ./paths { Paths, is_longer_walk, is_one_step }
 import ./vote { Ballot }
 
@@ -48,6 +48,9 @@ pub fn Chase.new(plan: Plan, daylight: Size, allowance: Allowance = Allowance {}
 
 // A catch on the last step of daylight counts.
 pub fn Chase.ending(self) -> Ending? {
+  claim (result == :caught) == (@chimera == @tail)
+  claim (result is none) == (@chimera != @tail and @daylight > 0)
+
   if @chimera == @tail { :caught } else if @daylight == 0 { :sunset } else { none }
 }
 
@@ -56,7 +59,21 @@ fn Chase.plain_outlook(self, neighbor: Neighbor) -> Outlook {
   Outlook { neighbor, garden: @garden, from: @chimera, heading: @heading }
 }
 
+// Whether the chase is still on, and the trick can be paid for and has something to work on.
+pub spec fn Chase.allows(self, trick: Trick) -> Bool {
+  @chimera != @tail and @daylight > 0 and match trick {
+    :block(neighbor) => @allowance.blocks > 0
+      and any lure: Lure { @plain_outlook(neighbor).is_tempted_by(lure) }
+    :roar(aim) => @allowance.roars > 0
+      and any distance: Distance { @garden.is_exposed(@chimera, aim, distance) }
+  }
+}
+
+pub spec fn Chase.without_trick(self) -> Chase { Chase { ..self, trick: none } }
+
 pub fn Chase.refusal(self, trick: Trick) -> Refusal? {
+  claim (result is none) == @allows(trick)
+
   if @ending() is not none { return :chase_over }
 
   match trick {
@@ -70,17 +87,22 @@ pub fn Chase.refusal(self, trick: Trick) -> Refusal? {
 
 // Gets a trick ready in place of any other, or returns why it can't.
 pub fn Chase.prepare(edit self, trick: Trick) -> Refusal? {
+  claim (result is none) == (old self).allows(trick)
+
   // Trying a trick costs nothing, and moves nothing.
   claim @trick == if result is none { trick } else { old @trick }
-  claim @allowance == old @allowance and @daylight == old @daylight and @garden == old @garden
-  claim @chimera == old @chimera and @heading == old @heading and @tail == old @tail
+  claim @without_trick() == (old self).without_trick()
 
   refusal = @refusal(trick)
   if refusal is none { @trick = trick }
   refusal
 }
 
-pub fn Chase.drop_trick(edit self) { @trick = none }
+pub fn Chase.drop_trick(edit self) {
+  claim self == (old self).without_trick()
+
+  @trick = none
+}
 
 pub spec fn Chase.is_roared_at(self, spot: Spot) -> Bool {
   @trick is some(:roar(aim)) and any distance: Distance {
