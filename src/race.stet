@@ -11,13 +11,33 @@ spec fn Step.is_faithful(self) -> Bool {
   @ballot.goat == @before.intention(:goat).direction
     and @ballot.serpent == @before.intention(:serpent).direction
     and @after.heading == @ballot.decide(@before.heading)
+    and @before.ending() is none
+    and @after == @before.after(@ballot.lion)
 }
 
 pub type Race { pub readonly steps: List<Step> = [], pub readonly now: Chase }
   // The record is true: each step has the votes that were cast, and what came of them.
   claim every step in @steps { step.is_faithful() }
 
-pub fn Race.new(start: Chase) -> Race { Race { now: start } }
+  // It has no gaps: all that happens between two steps, or after the last, is a choice of trick.
+  claim every index in 1..@steps.size {
+    @steps[index].before.without_trick() == @steps[index - 1].after
+  }
+  claim if @steps.last() is some(last) { @now.without_trick() == last.after }
+
+  // It always goes back to the same start, and no daylight is ever gained or lost.
+  claim every method { @start() == (old self).start() }
+  claim every index in 0..@steps.size {
+    @steps[index].before.daylight == @now.daylight + @steps.size - index
+  }
+
+pub spec fn Race.start(self) -> Chase { (@steps.first()?.before else @now).without_trick() }
+
+pub fn Race.new(start: Chase) -> Race {
+  claim result.now == start and result.steps.is_empty()
+
+  Race { now: start }
+}
 
 // The steps of daylight that the race began with.
 pub fn Race.day(self) -> Size { @steps.size + @now.daylight }
@@ -45,6 +65,14 @@ pub fn Race.vote(edit self, lion: Direction) {
 // Goes back to just before a step, and before any trick that came with it.
 pub fn Race.rewind(edit self, index: Size) {
   require index < @steps.size
+
+  // The garden, the tail, the daylight and the tricks are all as they were at that moment.
+  claim @now == (old @steps)[index].before.without_trick()
+  claim @steps == (old @steps)[..index]
+
+  // Each step that's forgotten gives its daylight back, and there's always a vote to hold.
+  claim @now.daylight == (old @now).daylight + (old @steps).size - index
+  claim @now.ending() is none
 
   @now = @steps[index].before
   @now.drop_trick()
