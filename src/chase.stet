@@ -211,6 +211,8 @@ pub fn Chase.ballot(self, lion: Direction) -> Ballot {
 // Holds a vote, and returns the chase as it is one step later.
 pub fn Chase.after(self, lion: Direction) -> Chase {
   proved require @chimera != @tail and @daylight > 0
+  claim never panics
+  claim terminates
 
   // The body goes one step in the direction that was decided, unless something solid is there.
   claim result.heading == @ballot(lion).decide(@heading)

@@ -26,6 +26,9 @@ pub spec fn is_longer_walk(garden: Garden, from: Spot, one: Spot, than: Spot) ->
 }
 
 pub fn Paths.new(garden: Garden, from: Spot) -> Paths {
+  claim never panics
+  claim terminates
+
   // Each count is the shortest walk, and a spot has none only if no walk leads there.
   claim every to: Spot, limit: Int {
     result.is_within(to, limit) == can_walk(garden, from, to, limit)
@@ -44,11 +47,16 @@ pub fn Paths.new(garden: Garden, from: Spot) -> Paths {
   while frontier.pop_front() is some((spot, distance)) {
     invariant Paths { steps }.has_real_walks(garden, from)
     invariant Paths { steps }.is_between_spots(garden, frontier.items())
+    invariant Paths { steps }.has_small_counts()
+    decreases Paths { steps }.uncounted() + frontier.size
 
+    spec work_left = Paths { steps }.uncounted() + frontier.size
     proof next_in_queue(Paths { steps }, garden, spot, distance, frontier.items())
     for index, direction in Direction.all {
       invariant Paths { steps }.has_real_walks(garden, from)
       invariant Paths { steps }.is_exploring(garden, spot, distance, frontier.items())
+      invariant Paths { steps }.has_small_counts()
+      invariant Paths { steps }.uncounted() + frontier.size == work_left
       invariant every tried in Direction.all[..index] {
         if garden.step(spot, tried) is some(next) { Paths { steps }.is_within(next, distance + 1) }
       }

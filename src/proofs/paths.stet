@@ -27,6 +27,17 @@ spec fn Paths.has_none_over(self, limit: Int) -> Bool {
   }
 }
 
+spec fn Paths.uncounted(self) -> Int {
+  claim 0 <= result <= grid.width * grid.height
+
+  @steps.sum(row => row.count(count => count is none))
+}
+
+// No count is more than the number of spots that have one, so none can overflow.
+spec fn Paths.has_small_counts(self) -> Bool {
+  @has_none_over(grid.width * grid.height - @uncounted())
+}
+
 // The queue holds spots with their counts, nearest first.
 spec fn Paths.is_in_order(self, queue: [(Spot, Int)]) -> Bool {
   (every entry in queue { @steps_to(entry.0) == entry.1 }) and every at in 0..queue.size {
