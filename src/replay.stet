@@ -148,7 +148,9 @@ pub fn Replay.tick(edit self) {
 
 // At the end, this plays it again from the start.
 pub fn Replay.toggle_playing(edit self) {
-  if @is_at_end() {
+  claim if old @is_playing { not @is_playing and @at == old @at }
+
+  if @is_at_end() and not @is_playing {
     @at = 0
     @is_playing = mishap(@step()) is none
   } else {

@@ -43,6 +43,13 @@ test "playing pauses at every wrong turn and at the end, and then starts over" {
   expect not replay_of(">...T", [:north, :east]).is_playing
 }
 
+test "a replay of just one step can be stopped" {
+  var replay = replay_of(">...T", [:east])
+  expect replay.is_playing
+  replay.toggle_playing()
+  expect not replay.is_playing
+}
+
 test "stepping and jumping stop at the ends" {
   var replay = stroll()
   replay.back()
