@@ -13,7 +13,12 @@ pub data Level {
   drawing: Str,
 }
 
-pub fn Level.start(self) -> Chase { Chase(Plan(@drawing), @par + spare_steps, @allowance) }
+pub fn Level.start(self) -> Chase {
+  // The 4 is written out from NOTES.md, so that this checks `spare_steps`.
+  claim result.daylight == @par + 4 and result.allowance == @allowance
+
+  Chase(Plan(@drawing), @par + spare_steps, @allowance)
+}
 
 pub const count = 8
 pub type LevelIndex = Int where 0 <= it < count

@@ -93,6 +93,12 @@ test "a vote brings sunset a step nearer, and a trick doesn't" {
   expect screen_after(app_in(crossing), each("l", "gl")).contains("Sunset in 8 steps")
 }
 
+test "the sun sets on the fourth vote after par" {
+  expect screen_after(first_garden(), "").contains("Sunset in 14 steps")
+  expect screen_after(first_garden(), "k".repeat(13)).contains("Sunset in 1 step ")
+  expect screen_after(first_garden(), "k".repeat(14)).contains("The sun has set")
+}
+
 const first_win = "jjlljjlllk"
 
 test "Enter leads on after a catch, tries again after sunset, and otherwise does nothing" {
