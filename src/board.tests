@@ -1,11 +1,4 @@
-import ./chase { Allowance, Trick }
-import ./garden { Plan }
-
-fn chase_in(drawing: Str, trick: Trick? = none) -> Chase {
-  var chase = Chase(Plan(drawing), 9, Allowance { blocks: 1, roars: 1 })
-  if trick is some(chosen) { expect chase.prepare(chosen) is none }
-  chase
-}
+import ./helpers { chase_in }
 
 fn picture(chase: Chase) -> Text {
   var frame = Frame.new((columns, top + rows))
