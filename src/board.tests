@@ -1,10 +1,13 @@
-import ./helpers { chase_in }
+import ./helpers { arrow, chase_in, style_at, text_at }
+import ./levels
 
-fn picture(chase: Chase) -> Text {
+fn drawn(chase: Chase) -> Frame {
   var frame = Frame.new((columns, top + rows))
   draw(edit frame, chase)
-  frame.text()
+  frame
 }
+
+fn picture(chase: Chase) -> Text { drawn(chase).text() }
 
 test "each head's gaze leads to the thing that it wants" {
   expect picture(chase_in(">..dwT")).contains(`G L S  →    →    *    ~  `)
@@ -19,4 +22,64 @@ test "a trick's target is labeled, and no longer gazed at" {
 test "the tail coils up before it hops" {
   expect picture(chase_in(">...T.")).contains("~~~~§")
   expect picture(chase_in(">...T.").after(:east)).contains(`/\/\§`)
+}
+
+// Returns the two rows that are drawn for a spot.
+fn shape_at(frame: Frame, x: Int, y: Int) -> [Text; 2] {
+  [text_at(frame, 1 + 5 * x, 3 + 2 * y, 5), text_at(frame, 1 + 5 * x, 4 + 2 * y, 5)]
+}
+
+// The flowers and stones have the shapes that the rules page gives them.
+table shape_of(mark: Char) -> [Text; 2] {
+  '#'  => ["▒▓▒▒▓", "▒▒▒▓▒"]
+  'P'  => [`\ooo/`, " <)_ "]
+  'd'  => ["  *  ", ` \|/ `]
+  'R'  => [" (@) ", ` \|/ `]
+  'w'  => ["  ~  ", " ▄█▄ "]
+  'H'  => [" ≈≈≈ ", " ███ "]
+  'T'  => ["~~~~§", "     "]
+  '^'  => ["G L S", "╰─↑─╯"]
+  '>'  => ["G L S", "╰─→─╯"]
+  'v'  => ["G L S", "╰─↓─╯"]
+  '<'  => ["G L S", "╰─←─╯"]
+  else => ["     ", "     "]
+}
+
+test "every garden is drawn as it's planned, with each thing in its own shape" {
+  level = levels.all[each(0..levels.count)]
+  chase = level.start()
+  var frame = Frame.new((columns, top + rows))
+  draw_garden(edit frame, chase.garden)
+  draw_chimera(edit frame, chase.chimera, chase.heading)
+  draw_tail(edit frame, chase)
+  for y, line in level.drawing.lines() {
+    for x, mark in line.char_list() { expect shape_at(frame, x, y) == shape_of(mark) }
+  }
+}
+
+test "when both heads look the same way, both gazes show, each in its head's color" {
+  // In each garden, both gazes cross the lawn at (x, y).
+  (drawing, way, x, y) = each(
+    ("w\nd\n.\n^T", Direction.north, 0, 2),
+    ("vT\n.\nd\nw", Direction.south, 0, 1),
+    (">.dwT", Direction.east, 1, 0),
+    ("wd.<T", Direction.west, 2, 0),
+  )
+  frame = drawn(chase_in(drawing))
+  marks = if way is :north | :south { [(0, 0), (4, 0)] } else { [(2, 0), (2, 1)] }
+  for index, neighbor in Neighbor.all {
+    (column, row) = (1 + 5 * x + marks[index].0, 3 + 2 * y + marks[index].1)
+    expect text_at(frame, column, row, 1) == arrow(way)
+    expect style_at(frame, column, row).color == palette.of_head(neighbor.head)
+  }
+}
+
+test "the chimera is drawn where it has stepped, facing the way that it went" {
+  frame = drawn(chase_in("d^.T").after(:west))
+  expect shape_at(frame, 0, 0) == shape_of('<') and shape_at(frame, 1, 0) == shape_of('.')
+}
+
+test "a stone still shows under the tail" {
+  frame = drawn(chase_in(">..T\n###w").after(:east).after(:east))
+  expect shape_at(frame, 3, 1) == ["~~~~§", " ▄█▄ "]
 }
