@@ -22,8 +22,17 @@ pub fn App.new() -> App { App { level: 0, race: Race(levels.all[0].start()) } }
 // Moves up or down the title page's list of gardens, which wraps around.
 pub fn App.browse(edit self, by: Int) { @level = (@level + by).floor_mod(levels.count) }
 
+pub spec fn App.is_starting(self, level: Int) -> Bool {
+  @screen is :race
+    and @level == level
+    and @race.steps.is_empty()
+    and @race.now == levels.all[@level].start()
+}
+
 // Starts a race from the beginning.
 pub fn App.enter(edit self, level: LevelIndex) {
+  claim @is_starting(level) and @best == old @best
+
   @screen = :race
   @level = level
   @race = Race(levels.all[level].start())
@@ -32,6 +41,13 @@ pub fn App.enter(edit self, level: LevelIndex) {
 
 // A catch leads to the next garden, and sunset to another try at this one.
 pub fn App.move_on(edit self) {
+  claim match (old @race).now.ending() {
+    some(:caught) if old @level == levels.count - 1 => @screen is :title
+    some(:caught) => @is_starting(old @level + 1)
+    some(:sunset) => @is_starting(old @level)
+    none => self == old self
+  }
+
   match @race.now.ending() {
     some(:caught) => if LevelIndex.of(@level + 1) is some(next) {
       @enter(next)
@@ -44,17 +60,36 @@ pub fn App.move_on(edit self) {
 }
 
 pub fn App.watch_replay(edit self) {
+  claim @race == old @race
+  claim @race.steps.is_empty() or (@screen is :replay(film) and film.steps == @race.steps)
+
   if Replay(@race.steps) is some(film) { @screen = :replay(film) }
 }
 
 // Leaves the replay, to hold the vote that it was showing over again.
 pub fn App.take_over(edit self) {
+  claim if old @screen is :replay(film) and film.steps == (old @race).steps {
+    @race.now == film.steps[film.at].before.without_trick() and @race.steps == film.steps[..film.at]
+  }
+
   if @screen is :replay(film) { @race.rewind(film.at) }
   @screen = :race
   @refusal = none
 }
 
 pub fn App.vote(edit self, direction: Direction) {
+  // Only a catch sets a best, only in its own garden, and a slower one never replaces it.
+  claim every level: LevelIndex {
+    (taken, earlier) = (@race.steps.size, (old @best)[level])
+    if level == @level
+        and @race.now.ending() == :caught
+        and not (earlier is some(best) and best <= taken) {
+      @best[level] == taken
+    } else {
+      @best[level] == earlier
+    }
+  }
+
   @refusal = none
   @race.vote(direction)
   if @race.now.ending() == :caught {
