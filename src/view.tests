@@ -8,6 +8,8 @@ import ./words
 const up = "\x1b[A"
 const escape = "\x1b"
 const right = "\x1b[C"
+const down = "\x1b[B"
+const left = "\x1b[D"
 
 fn first_garden() -> App { App { ..App.new(), screen: :race } }
 
@@ -18,11 +20,15 @@ fn app_in(drawing: Str, daylight: Size = 9) -> App {
   }
 }
 
+fn render(edit session: ui.Session, edit app: App) -> Text {
+  session.render((edit provider) => with ui.View = edit provider { show(edit app) }).text()
+}
+
 // Returns the text on the screen after these keys are typed.
 fn type_keys(edit app: App, keys: Str, size: (Int, Int) = (80, 24)) -> Text {
   var session = ui.Session.new(size)
   session.send_keys(keys)
-  session.render((edit provider) => with ui.View = edit provider { show(edit app) }).text()
+  render(edit session, edit app)
 }
 
 fn screen_after(take app: App, keys: Str) -> Text { type_keys(edit app, keys) }
@@ -50,6 +56,13 @@ test "an arrow or a letter votes, and the screen says who outvoted whom" {
   expect screen_after(app_in("d^wT"), up).contains("A three-way split: ↑, bump!")
 }
 
+test "each arrow and each letter casts its own vote" {
+  index = each(0..4)
+  var app = app_in(crossing)
+  _ = type_keys(edit app, each([up, right, down, left], ["k", "l", "j", "h"])[index])
+  expect app.race.steps.map(step => step.ballot.lion) == [Direction.all[index]]
+}
+
 test "a chase ends in a catch or at sunset" {
   expect screen_after(app_in(">.T"), "ll").contains("Caught it!")
   expect screen_after(app_in(">.T", daylight: 1), "ll").contains("The sun has set")
@@ -59,6 +72,30 @@ test "no vote is cast while the terminal is too small" {
   var app = app_in(crossing)
   expect type_keys(edit app, "l", each((79, 24), (80, 23))).contains("needs 80 columns and 24 rows")
   expect app.race.steps.is_empty()
+}
+
+test "in a small terminal the replay waits, keys aren't kept for later, and q quits" {
+  var app = app_in(">......T"), session = ui.Session.new((79, 24))
+  before = type_keys(edit app, "lllp")
+  session.send_keys("l\r")
+  _ = render(edit session, edit app)
+  session.advance(5s)
+  _ = render(edit session, edit app)
+  session.resize((80, 24))
+  expect render(edit session, edit app) == before
+
+  session.resize((79, 24))
+  session.send_keys("q")
+  _ = render(edit session, edit app)
+  expect session.has_quit()
+}
+
+test "a larger terminal has the same screen in its middle" {
+  var app = first_garden()
+  (small, large) = (type_keys(edit app, ""), type_keys(edit app, "", (100, 30)))
+  for row, line in small.lines() {
+    expect large.lines()[row + 3] == (" ".repeat(10) + line).trim_end()
+  }
 }
 
 test "a block's effect is shown before the vote, and its key takes it back" {
@@ -85,7 +122,13 @@ test "the screen says why a trick was refused, until the next move" {
   expect screen_after(app_in(">...T"), "g").contains("nothing worth hiding")
   expect screen_after(app_in(">...T"), "r").contains("in line to roar at")
   expect screen_after(app_in(">.ddT"), "rlr").contains("no roars left")
+  expect screen_after(app_in(">.ddT"), "glg").contains("no blocks left")
   expect not screen_after(app_in(">...T"), "gl").contains("nothing worth hiding")
+}
+
+test "a refusal is also cleared by another trick, a new try or a rewind" {
+  expect screen_after(app_in(">.w.T"), "gs").contains("Lion blocks Serpent's view. Now vote.")
+  expect not screen_after(app_in(">...T"), each("gn", "lgp\r")).contains("nothing worth hiding")
 }
 
 test "a vote brings sunset a step nearer, and a trick doesn't" {
@@ -110,6 +153,10 @@ test "Enter leads on after a catch, tries again after sunset, and otherwise does
 
 test "n starts the garden afresh" {
   expect screen_after(first_garden(), "jjln") == screen_after(first_garden(), "")
+}
+
+test "n stays in the same garden" {
+  expect screen_after(App.new(), "j\rlln") == screen_after(App.new(), "j\r")
 }
 
 test "the replay names who outvoted whom at each wrong turn" {
@@ -141,12 +188,47 @@ test "the replay plays by itself as far as the first wrong turn" {
   var app = app_in(">......T"), session = ui.Session.new((80, 24)), shown = List<Int>()
   session.send_keys("llklp")
   for _ in 0..5 {
-    _ = session.render((edit provider) => with ui.View = edit provider { show(edit app) })
+    _ = render(edit session, edit app)
     if app.screen is :replay(film) { shown.push(film.at) }
     session.advance(replay_pace)
   }
 
   expect shown == [0, 1, 2, 2, 2]
+}
+
+// Returns the step that's shown, and whether it's playing. Steps 2 and 4 are the wrong turns.
+fn replay_after(keys: Str) -> (Int, Bool) {
+  var app = app_in(">......T")
+  _ = type_keys(edit app, "llklklp{keys}")
+  :replay(film) = app.screen else panic("the replay isn't shown")
+  (film.at, film.is_playing)
+}
+
+test replay_after {
+  ""      => (0, true)
+  " "     => (0, false)
+  "  "    => (0, true)
+  "l"     => (1, false)
+  "llllh" => (3, false)
+  "j"     => (2, false)
+  "jj"    => (4, false)
+  "jjk"   => (2, false)
+  "j "    => (2, true)
+  "jjl "  => (0, true)
+}
+
+test "Space says what it will do, and doesn't play past a wrong first step" {
+  expect screen_after(app_in(">...T"), "llp").contains("Space stop")
+  expect screen_after(app_in(">...T"), "klpl ").contains(each("Replay 1 of 2.", "Space play"))
+}
+
+test "Enter in the replay goes back to the vote that's shown, and forgets all the later ones" {
+  expect screen_after(app_in(">......T"), "llklklpj\r") == screen_after(app_in(">......T"), "ll")
+}
+
+test "Esc leaves the replay or the rules, and so does Enter the rules" {
+  expect screen_after(first_garden(), each("jp{escape}", "j?{escape}", "j?\r"))
+    == screen_after(first_garden(), "j")
 }
 
 test "Enter in the replay goes back to that vote, with its daylight and tricks" {
