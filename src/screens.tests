@@ -79,3 +79,18 @@ test "the replay of any race shows each vote as the player saw it, and marks its
 
   expect offer.contains("with {wrong_turns} wrong turn")
 }
+
+test "a garden shows its own tip, and a catch its own steps and par" {
+  expect draw(App { ..after_votes([]), level: 2 }).text().contains("A peacock stops both")
+  expect draw(App { ..after_votes([Direction.east; 5]), level: 2 })
+    .text()
+    .contains(each("That took 5 steps, and par is 12.", "Enter go on"))
+}
+
+test "the title page has each garden's own best, and stars only those at par" {
+  screen = draw(App { ..App.new(), best: [11, none, 12, none, none, none, none, none] }).text()
+  expect screen.contains(
+    each("Garden      10  11\n", "Walk           10  -\n", "Court       12  12 *\n")
+  )
+  expect not screen.contains("All caught!")
+}

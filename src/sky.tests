@@ -9,3 +9,12 @@ test "the sky counts the steps to sunset, as the sun and the dots ahead of it" {
   expect sky(1, 12).contains(each("Sunset in 1 step ", "{sun}▟"))
   expect not sky(0, 12).contains(sun)
 }
+
+fn sun_column(daylight: Size, day: Size) -> Int {
+  sky(daylight, day).lines()[1].find_bytes(sun) else panic("there's no sun")
+}
+
+test "the sun moves toward the palace with every step" {
+  daylight = each(2..=22)
+  expect sun_column(daylight - 1, 22) > sun_column(daylight, 22)
+}

@@ -128,6 +128,7 @@ test "the screen says why a trick was refused, until the next move" {
 
 test "a refusal is also cleared by another trick, a new try or a rewind" {
   expect screen_after(app_in(">.w.T"), "gs").contains("Lion blocks Serpent's view. Now vote.")
+  expect screen_after(app_in(">.w.T"), "sgs") == screen_after(app_in(">.w.T"), "")
   expect not screen_after(app_in(">...T"), each("gn", "lgp\r")).contains("nothing worth hiding")
 }
 
