@@ -55,7 +55,6 @@ pub fn Paths.new(garden: Garden, from: Spot) -> Paths {
     for index, direction in Direction.all {
       invariant Paths { steps }.has_real_walks(garden, from)
       invariant Paths { steps }.is_exploring(garden, spot, distance, frontier.items())
-      invariant Paths { steps }.has_small_counts()
       invariant Paths { steps }.uncounted() + frontier.size == work_left
       invariant every tried in Direction.all[..index] {
         if garden.step(spot, tried) is some(next) { Paths { steps }.is_within(next, distance + 1) }

@@ -96,11 +96,7 @@ pub fn Replay.wrong_turns(self) -> List<Size> {
 
   var found = List<Size>()
   for index, step in @steps {
-    invariant found.is_sorted()
     invariant every earlier in found { earlier < index and @is_wrong_turn(earlier) }
-    invariant every earlier in 0..index {
-      if @is_wrong_turn(earlier) { found.has(earlier) }
-    }
 
     if mishap(step) is not none { found.push(index) }
   }

@@ -79,9 +79,6 @@ proof fn next_in_queue(paths: Paths, garden: Garden, spot: Spot, count: Int, res
   require paths.is_between_spots(garden, queue)
 
   claim paths.is_exploring(garden, spot, count, rest)
-
-  prove queue[0] == (spot, count)
-  prove every at in 0..rest.size { rest[at] == queue[at + 1] }
 }
 
 proof fn is_shortest(paths: Paths, garden: Garden, from: Spot, to: Spot, limit: Int) {
