@@ -26,25 +26,46 @@ It needs a UTF-8 terminal of at least 80 columns by 24 rows.
 `?` shows the rules, and `q` quits.
 
 ## What's proved
-- Two matching votes decide the step, and a three-way split keeps the body going straight, unless
-  something solid stops it.
-- A head that can see anything it wants votes toward the most tempting such thing. It's never
-  tempted through a hedge, a peacock or the mane.
-- The votes that are cast and recorded are the heads' intentions from just before the vote.
-- A block hides what that head wanted most, and doesn't sway the other. A roar removes one thing at
-  most, and never a hedge.
-- Trying a trick is free. A vote pays for the one trick that's ready, and costs one step of daylight.
-  After the catch or sunset, a vote changes nothing.
-- The head that's counted as outvoted is the one that voted alone. Every step that bumped or went
-  against the lion counts as a wrong turn, unless it caught the tail.
+These hold in any garden of 11 by 7 spots, and not just the eight in the game.
+
+- **The vote.** Two matching votes decide the step, and a three-way split keeps the body going
+  straight. It moves one spot that way, unless a hedge, a peacock or the wall stops it. The head
+  that's counted as outvoted is the one that voted alone.
+- **The heads.** A head that can see anything it wants votes toward the most tempting such thing,
+  with or without a trick. It's never tempted through a hedge, a peacock or the mane, or by what's
+  being roared away. A tie goes straight on, then to its own side, and last of all back. A head that
+  sees nothing takes the first open way in that order.
+- **Tricks.** A trick is allowed exactly when the chase is on, the lion has one left, and it has
+  something to work on. A block hides the direction of what that head wanted most, and doesn't sway
+  the other. A roar removes just the nearest thing in its line, and never a hedge or what's behind
+  one. Trying a trick is free, and a vote pays for the one that's ready.
+- **The garden** loses what's roared at and what's stepped on, and nothing else.
+- **The tail** hops only after every second vote, by one spot, and never once it's stepped on. It
+  takes the first of north, east, south and west that lengthens the shortest walk to it, or stays
+  put if none does. It never lands on a hedge, a peacock or the chimera.
+- **Sunset** comes four votes after par. After the catch or sunset, a vote changes nothing in the
+  race.
+- **The record** has every vote, with the heads' intentions from just before it and what came of it,
+  and no gaps. Going back to a step gives back the garden, tail, daylight and tricks of that moment.
+- **A wrong turn** is exactly a step that bumped, went against the lion or led away from the tail,
+  unless it caught the tail. A playing replay pauses when it comes to one, and a jump skips none.
+- **A best** is set by a vote only if the tail is caught, and a slower catch never replaces it.
+- Working out a step always ends, and never panics.
+
+The proofs stop at the game's state. None covers a key or anything that's drawn. All but the last
+are about calls that return, so they don't rule out a panic.
 
 ## What's only tested
 - Every garden can be won, its par is the quickest win, and all but the first need a trick. The
   tests search every way to play.
-- Which spot lies in a direction, what stops a step, and when a trick is allowed.
-- How ties are settled, how a head votes when it sees nothing, which thing a roar hits, how the tail
-  flees, and which steps led away from it.
-- All the keys and drawing, including that the screen shows the real intentions, and that the
-  replay shows the record and rewinds to it.
+- Reading a garden from its drawing, and which reason a refused trick is given.
+- What each key does, and that the game waits in a small terminal. That includes the replay's timer,
+  its stepping and starting over, and that the race stands still while it's shown.
+- All the drawing and wording. In random games, the arrows shown are the votes that are cast, every
+  forecast comes true, and the replay shows each vote as the player saw it, and marks and counts the
+  wrong turns. The replay's account of who won is tried on all 64 ballots, and the shapes on all
+  eight gardens. Gazes, labels and scores have examples. Most colors and decorations have no test.
 
-Indexes and arithmetic that the compiler can't prove safe are checked at run time.
+## What's checked at run time
+Indexes and arithmetic that the compiler can't prove safe, that a garden's drawing is well formed,
+and that the step to show or go back to is on record.
