@@ -83,3 +83,9 @@ test "a stone still shows under the tail" {
   frame = drawn(chase_in(">..T\n###w").after(:east).after(:east))
   expect shape_at(frame, 3, 1) == ["~~~~§", " ▄█▄ "]
 }
+
+test "a rose under the tail doesn't look like a daisy" {
+  rose = drawn(chase_in(">..T\n###R").after(:east).after(:east))
+  daisy = drawn(chase_in(">..T\n###d").after(:east).after(:east))
+  expect shape_at(rose, 3, 1) != shape_at(daisy, 3, 1)
+}
