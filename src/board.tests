@@ -1,3 +1,5 @@
+import ./chase { Allowance, Trick }
+import ./garden { Plan }
 import ./helpers { arrow, chase_in, style_at, text_at }
 import ./levels
 
@@ -88,4 +90,29 @@ test "a rose under the tail doesn't look like a daisy" {
   rose = drawn(chase_in(">..T\n###R").after(:east).after(:east))
   daisy = drawn(chase_in(">..T\n###d").after(:east).after(:east))
   expect shape_at(rose, 3, 1) != shape_at(daisy, 3, 1)
+}
+
+// Draws a tile in line with the chimera, where a head may gaze at it, or around the corner.
+fn shape_of_tile(tile: Tile, spot: Spot, is_under_tail: Bool, trick: Trick?) -> [Text; 2] {
+  plan = Plan(if spot.y == 0 { ">.{tile.mark}T" } else { ">..T\n##{tile.mark}" })
+  tail = if is_under_tail { spot } else { plan.tail }
+  var chase = Chase(Plan { ..plan, tail }, 9, Allowance { blocks: 1, roars: 1 })
+  if trick is some(tried) { _ = chase.prepare(tried) }
+  shape_at(drawn(chase), spot.x, spot.y)
+}
+
+test "no two tiles look alike, under the tail, a gaze or a trick's label" {
+  (is_under_tail, trick) = each<(Bool, Trick?)>(
+    (true, none),
+    (false, none),
+    (false, :roar(:east)),
+    (false, :block(:goat)),
+    (false, :block(:serpent)),
+  )
+  spot = Spot { x: 2, y: each(0, 1) }
+  (one, other) = (each(Tile.all), each(Tile.all))
+  if one == other or (is_under_tail and (one.is_solid or other.is_solid)) { return }
+
+  expect shape_of_tile(one, spot, is_under_tail, trick)
+    != shape_of_tile(other, spot, is_under_tail, trick)
 }
