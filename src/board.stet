@@ -27,12 +27,13 @@ fn Sprite.new(upper: Str, upper_color: u8, lower: Str, lower_color: u8) -> Sprit
   Sprite { upper, upper_color, lower, lower_color }
 }
 
+// The tail covers the upper row and a trick's label the lower, so each row has to name its tile.
 table sprite_of(tile: Tile) -> Sprite {
   :lawn       => Sprite("", 0, "", 0)
   :hedge      => Sprite("▒▓▒▒▓", 28, "▒▒▒▓▒", 28)
   :peacock    => Sprite(`\ooo/`, 39, " <)_ ", 33)
   :daisy      => Sprite("  *  ", 231, ` \|/ `, 71)
-  :rose       => Sprite(" (@) ", 205, ` \|/ `, 71)
+  :rose       => Sprite(" (@) ", 205, " @|@ ", 71)
   :warm_stone => Sprite("  ~  ", 180, " ▄█▄ ", 180)
   :hot_stone  => Sprite(" ≈≈≈ ", 208, " ███ ", 202)
 }

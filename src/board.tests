@@ -36,7 +36,7 @@ table shape_of(mark: Char) -> [Text; 2] {
   '#'  => ["▒▓▒▒▓", "▒▒▒▓▒"]
   'P'  => [`\ooo/`, " <)_ "]
   'd'  => ["  *  ", ` \|/ `]
-  'R'  => [" (@) ", ` \|/ `]
+  'R'  => [" (@) ", " @|@ "]
   'w'  => ["  ~  ", " ▄█▄ "]
   'H'  => [" ≈≈≈ ", " ███ "]
   'T'  => ["~~~~§", "     "]
