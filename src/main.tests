@@ -35,3 +35,10 @@ test "it says so if there's no terminal" {
   Terminal.attached = false
   expect main() == 1 and Log.lines.any(line => line.contains("can't use the terminal"))
 }
+
+test "a q that comes right behind Esc still quits" {
+  run_as_written()
+  Stdin.after(1s, "\r\x1bq")
+  Stdin.after(5s, "\x03")
+  expect main() == 0
+}
