@@ -2,6 +2,7 @@
 import sockets { FakeSignals }
 import system { FakeEnv, FakeLog, FakeStdin, FakeStdout }
 import unix { FakeTerminal }
+import extra/tui
 
 with Env = FakeEnv.new(),
   Log = FakeLog.new(),
@@ -41,4 +42,35 @@ test "a q that comes right behind Esc still quits" {
   Stdin.after(1s, "\r\x1bq")
   Stdin.after(5s, "\x03")
   expect main() == 0
+}
+
+// Every key that the game uses, but for q.
+const keys = [
+  "\x1b[A", "\x1b[B", "\x1b[C", "\x1b[D", "h", "j", "k", "l",
+  "g", "s", "r", "p", "n", "?", " ", "\r", "\x1b",
+]
+
+type KeyIndex = Int where 0 <= it < keys.size
+
+// Plays from the first garden, and returns what the terminal shows just before the game quits.
+fn screen_after(presses: [KeyIndex], gap: Duration) -> Text {
+  Stdin.after(1s, "\r")
+  for index, press in presses { Stdin.after(2s + gap * index, keys[press]) }
+  Stdin.after(1m, "q")
+  expect main() == 0
+
+  output = replace(edit Stdout.out, [])
+  (while_running, _) = output.cut_bytes("\x1b[?1049l")
+  var screen = tui.Pane.new(80, 24, 0)
+  _ = screen.push(while_running)
+  screen.frame(0).text()
+}
+
+test "keys that arrive together do what they do one at a time" (presses: [KeyIndex; 6]) {
+  run_as_written()
+
+  // Six keys at this pace are over before a replay's first beat.
+  one_at_a_time = screen_after(presses, 100ms)
+  expect one_at_a_time.contains("q quit")
+  expect screen_after(presses, 1ms) == one_at_a_time
 }
