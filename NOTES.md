@@ -44,3 +44,5 @@ SPEC.md leaves these open. Each has the answer that the game uses today.
   moment, and forgets the later steps.
 - Every garden is open from the start. Best catches last until you quit, and nothing is saved.
 - While the terminal is smaller than 80 by 24, the game waits and only quitting works.
+- Esc and a key right behind it count as two keys. Most terminals send Alt and a letter that same
+  way, so that acts as Esc and then the letter.
