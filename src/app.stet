@@ -78,6 +78,13 @@ pub fn App.take_over(edit self) {
 }
 
 pub fn App.vote(edit self, direction: Direction) {
+  // The vote that's held is the player's, with the trick that was ready.
+  claim if (old @race).now.ending() is none {
+    @race.now == (old @race).now.after(direction)
+  } else {
+    @race == old @race
+  }
+
   // Only a catch sets a best, only in its own garden, and a slower one never replaces it.
   claim every level: LevelIndex {
     (taken, earlier) = (@race.steps.size, (old @best)[level])
@@ -99,11 +106,36 @@ pub fn App.vote(edit self, direction: Direction) {
 }
 
 pub fn App.toggle_block(edit self, neighbor: Neighbor) {
+  spec before = (old @race).now
+  spec block = Trick.block(neighbor)
+  claim @race.has_only_chosen(
+    if before.trick == block { none } else if before.allows(block) { block } else { before.trick },
+    old @race,
+  )
+
   @choose_trick(if @race.now.trick == :block(neighbor) { none } else { :block(neighbor) })
 }
 
 // Aims at each thing in turn, clockwise from north, and then at nothing.
 pub fn App.aim_roar(edit self) {
+  spec before = (old @race).now
+  spec last_aim = if before.trick is some(:roar(aim)) { Int(aim) } else { -1 }
+
+  // It skips no roar that's allowed, and past the last one the lion can think better of it.
+  claim every way: Direction {
+    if Int(way) > last_aim and before.allows(:roar(way)) {
+      @race.now.trick is some(:roar(aim))
+        and before.allows(:roar(aim))
+        and last_aim < Int(aim) <= Int(way)
+    }
+  }
+
+  claim if every way: Direction { Int(way) <= last_aim or not before.allows(:roar(way)) } {
+    @race.now.trick == if last_aim < 0 { before.trick } else { none }
+  }
+
+  claim @race.has_only_chosen(@race.now.trick, old @race)
+
   now = @race.now
   is_aiming = now.trick is some(:roar(_))
   first = if now.trick is some(:roar(aim)) { Int(aim) + 1 } else { 0 }

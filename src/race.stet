@@ -42,8 +42,25 @@ pub fn Race.new(start: Chase) -> Race {
 // The steps of daylight that the race began with.
 pub fn Race.day(self) -> Size { @steps.size + @now.daylight }
 
-pub fn Race.prepare(edit self, trick: Trick) -> Refusal? { @now.prepare(trick) }
-pub fn Race.drop_trick(edit self) { @now.drop_trick() }
+// Whether this is `earlier` with this trick ready, and nothing else changed.
+pub spec fn Race.has_only_chosen(self, trick: Trick?, earlier: Race) -> Bool {
+  @now.trick == trick
+    and @now.without_trick() == earlier.now.without_trick()
+    and @steps == earlier.steps
+}
+
+pub fn Race.prepare(edit self, trick: Trick) -> Refusal? {
+  claim (result is none) == (old @now).allows(trick)
+  claim @has_only_chosen(if result is none { trick } else { (old @now).trick }, old self)
+
+  @now.prepare(trick)
+}
+
+pub fn Race.drop_trick(edit self) {
+  claim @has_only_chosen(none, old self)
+
+  @now.drop_trick()
+}
 
 pub fn Race.vote(edit self, lion: Direction) {
   // Nothing moves after the catch or sunset. Until then, every vote is held and recorded.

@@ -113,6 +113,12 @@ test "r aims at each thing in turn, and then at nothing" {
   expect screen_after(app_in(crossing), "rrr") == screen_after(app_in(crossing), "")
 }
 
+test "r goes clockwise from north, and skips nothing" {
+  turn = each(0..4)
+  expect screen_after(app_in("#dT\nH^P\n#R"), "r".repeat(turn + 1))
+    .contains("Lion roars a {["daisy", "peacock", "rose", "hot stone"][turn]} over")
+}
+
 test "the forecast knows that a roar will clear the way" {
   expect screen_after(app_in(">PT"), "").contains("→ bumps, stays put")
   expect screen_after(app_in(">PT"), "r").contains("→ all agree")
