@@ -20,7 +20,11 @@ pub data App {
 pub fn App.new() -> App { App { level: 0, race: Race(levels.all[0].start()) } }
 
 // Moves up or down the title page's list of gardens, which wraps around.
-pub fn App.browse(edit self, by: Int) { @level = (@level + by).floor_mod(levels.count) }
+pub fn App.browse(edit self, by: Int) {
+  claim @best == old @best
+
+  @level = (@level + by).floor_mod(levels.count)
+}
 
 pub spec fn App.is_starting(self, level: Int) -> Bool {
   @screen is :race
@@ -41,6 +45,7 @@ pub fn App.enter(edit self, level: LevelIndex) {
 
 // A catch leads to the next garden, and sunset to another try at this one.
 pub fn App.move_on(edit self) {
+  claim @best == old @best
   claim match (old @race).now.ending() {
     some(:caught) if old @level == levels.count - 1 => @screen is :title
     some(:caught) => @is_starting(old @level + 1)
@@ -60,7 +65,7 @@ pub fn App.move_on(edit self) {
 }
 
 pub fn App.watch_replay(edit self) {
-  claim @race == old @race
+  claim @race == old @race and @level == old @level and @best == old @best
   claim @race.steps.is_empty() or (@screen is :replay(film) and film.steps == @race.steps)
 
   if Replay(@race.steps) is some(film) { @screen = :replay(film) }
@@ -68,6 +73,7 @@ pub fn App.watch_replay(edit self) {
 
 // Leaves the replay, to hold the vote that it was showing over again.
 pub fn App.take_over(edit self) {
+  claim @level == old @level and @best == old @best
   claim if old @screen is :replay(film) and film.steps == (old @race).steps {
     @race.now == film.steps[film.at].before.without_trick() and @race.steps == film.steps[..film.at]
   }
@@ -78,6 +84,8 @@ pub fn App.take_over(edit self) {
 }
 
 pub fn App.vote(edit self, direction: Direction) {
+  claim @level == old @level
+
   // The vote that's held is the player's, with the trick that was ready.
   claim if (old @race).now.ending() is none {
     @race.now == (old @race).now.after(direction)
@@ -112,6 +120,7 @@ pub fn App.toggle_block(edit self, neighbor: Neighbor) {
     if before.trick == block { none } else if before.allows(block) { block } else { before.trick },
     old @race,
   )
+  claim @level == old @level and @best == old @best
 
   @choose_trick(if @race.now.trick == :block(neighbor) { none } else { :block(neighbor) })
 }
@@ -135,6 +144,7 @@ pub fn App.aim_roar(edit self) {
   }
 
   claim @race.has_only_chosen(@race.now.trick, old @race)
+  claim @level == old @level and @best == old @best
 
   now = @race.now
   is_aiming = now.trick is some(:roar(_))

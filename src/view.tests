@@ -322,6 +322,36 @@ test "whatever is pressed, each step on record follows from the one before" (
   }
 }
 
+test "only a catch changes a best, and the race waits behind the other screens" (
+  level: LevelIndex,
+  presses: [Press; 24],
+) {
+  var app = App { ..App.new(), best: [99; levels.count] }
+  app.enter(level)
+  for press in presses {
+    before = app
+    _ = type_keys(edit app, press.key)
+
+    var best = copy before.best
+    if before.race.now.ending() is none and app.race.now.ending() == :caught {
+      best[before.level] = min(best[before.level] else 99, app.race.steps.size)
+    }
+
+    expect app.best == best
+    if before.is_reading_rules or (before.screen is not :race and press != :enter) {
+      expect app.race == before.race
+    }
+  }
+}
+
+test "no key but Enter changes the race from the replay" {
+  var app = app_in(crossing)
+  _ = type_keys(edit app, "lp")
+  race = app.race
+  _ = type_keys(edit app, each(Press.all.filter(press => press != :enter)).key)
+  expect app.race == race
+}
+
 type TrickKeys = Int where 0 <= it < 5
 
 test "the arrows on the screen are the votes that are cast" (
