@@ -17,7 +17,7 @@ pub data App {
   best: [Size?; levels.count] = [none; levels.count],  // the quickest catch in each garden
 }
 
-pub fn App.new() -> App { App { level: 0, race: Race(levels.all[0].start()) } }
+pub fn App.new() -> App { App { level: 0, race: Race(levels.starts[0]) } }
 
 // Moves up or down the title page's list of gardens, which wraps around.
 pub fn App.browse(edit self, by: Int) {
@@ -30,16 +30,17 @@ pub spec fn App.is_starting(self, level: Int) -> Bool {
   @screen is :race
     and @level == level
     and @race.steps.is_empty()
-    and @race.now == levels.all[@level].start()
+    and @race.now == levels.starts[@level]
 }
 
 // Starts a race from the beginning.
 pub fn App.enter(edit self, level: LevelIndex) {
   claim @is_starting(level) and @best == old @best
+  claim @race.now.daylight == levels.all[level].par + 4
 
   @screen = :race
   @level = level
-  @race = Race(levels.all[level].start())
+  @race = Race(levels.starts[level])
   @refusal = none
 }
 

@@ -33,6 +33,9 @@ pub type Chase {
   claim if @trick is some(:roar(_)) { @allowance.roars > 0 }
 
 pub fn Chase.new(plan: Plan, daylight: Size, allowance: Allowance = Allowance {}) -> Chase {
+  claim result.garden == plan.garden and result.tail == plan.tail
+  claim result.chimera == plan.chimera and result.heading == plan.heading
+
   // The tail's first hop comes after the second vote.
   claim not result.is_tail_rested and result.trick is none
 

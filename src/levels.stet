@@ -1,4 +1,5 @@
 // The gardens of the palace, from the easiest to the hardest.
+import arrays
 import ./chase { Allowance, Chase }
 import ./garden { Plan }
 
@@ -22,6 +23,9 @@ pub fn Level.start(self) -> Chase {
 
 pub const count = 8
 pub type LevelIndex = Int where 0 <= it < count
+
+// The drawings are read when the program is built, so a bad one can't reach a player.
+pub const starts: [Chase; count] = arrays.map(all, level => level.start())
 
 pub const all: [Level; count] = [
   Level {
