@@ -51,6 +51,8 @@ pub fn Chase.new(plan: Plan, daylight: Size, allowance: Allowance = Allowance {}
 
 // A catch on the last step of daylight counts.
 pub fn Chase.ending(self) -> Ending? {
+  claim never panics
+  claim terminates
   claim (result == :caught) == (@chimera == @tail)
   claim (result is none) == (@chimera != @tail and @daylight > 0)
 
@@ -161,6 +163,9 @@ pub fn Chase.outlook(self, neighbor: Neighbor) -> Outlook {
 
 // This is what the screen shows before a vote.
 pub fn Chase.intention(self, neighbor: Neighbor) -> Intention {
+  claim never panics
+  claim terminates
+
   // This doesn't call `plain_outlook`, so that the claims check it.
   spec open_view = Outlook {
     neighbor,

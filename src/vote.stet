@@ -22,6 +22,9 @@ pub spec fn Ballot.votes_for(self, direction: Direction) -> Int {
 
 // Returns the way that the body goes.
 pub fn Ballot.decide(self, heading: Direction) -> Direction {
+  claim never panics
+  claim terminates
+
   // Two matching votes always decide the step.
   claim every direction: Direction {
     if @votes_for(direction) >= 2 { result == direction }
