@@ -1,3 +1,6 @@
+import sim
+import tasks
+
 test "a plan gives the tiles, and where the chimera and its tail start" {
   plan = Plan("dRP\nwH#\n.<T")
   expect plan.chimera == Spot { x: 1, y: 2 } and plan.heading == :west
@@ -13,3 +16,11 @@ test "hedges, peacocks and the wall stop a step, and a flower doesn't" {
   expect plan.garden.step(plan.chimera, :east) == Spot { x: 1, y: 1 }
   expect plan.garden.step(plan.chimera, each(Direction.north, :south, :west)) is none
 }
+
+fn is_accepted(drawing: Str) -> Bool {
+  sim.allow_panics(1)
+  _ = tasks.isolated(() => Plan(drawing)) catch _ { return false }
+  true
+}
+
+test "a plan with two tails is refused" { expect not is_accepted(">T.T") }
