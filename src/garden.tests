@@ -24,3 +24,11 @@ fn is_accepted(drawing: Str) -> Bool {
 }
 
 test "a plan with two tails is refused" { expect not is_accepted(">T.T") }
+
+test "a plan is accepted exactly when it has one chimera, one tail and no stray mark" {
+  marks = List.filled_by(3, _ => each(">", "v", "T", "d", "x"))
+  chimeras = marks.count(mark => mark is ">" | "v")
+  tails = marks.count(mark => mark == "T")
+  expect is_accepted(marks.join(each("", "\n")))
+    == (chimeras == 1 and tails == 1 and not marks.has("x"))
+}
