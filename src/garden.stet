@@ -91,8 +91,10 @@ pub fn Plan.new(drawing: Str) -> Plan {
       spot = Spot { x, y }
       var tile = Tile.lawn
       if heading_of(mark) is some(heading) {
+        if start is not none { panic("a plan has two chimeras") }
         start = (spot, heading)
       } else if mark == 'T' {
+        if tail is not none { panic("a plan has two tails") }
         tail = spot
       } else {
         tile = Tile.all.first_where(each => each.mark == mark) else panic("a plan has a stray mark")
