@@ -145,6 +145,10 @@ pub fn Replay.tick(edit self) {
 // At the end, this plays it again from the start.
 pub fn Replay.toggle_playing(edit self) {
   claim if old @is_playing { not @is_playing and @at == old @at }
+  claim if not old @is_playing and old @at < @steps.size - 1 { @is_playing and @at == old @at }
+  claim if not old @is_playing and old @at == @steps.size - 1 {
+    @at == 0 and @is_playing == not @is_wrong_turn(0)
+  }
 
   if @is_at_end() and not @is_playing {
     @at = 0
