@@ -94,3 +94,31 @@ test "the title page has each garden's own best, and stars only those at par" {
   )
   expect not screen.contains("All caught!")
 }
+
+fn expect_legible(app: App) {
+  for row in draw(app).runs() {
+    for run in row {
+      expect run.text.is_blank() or run.style.color != run.style.background
+    }
+  }
+}
+
+test "nothing on any screen is drawn in the color of its background" (
+  level: LevelIndex,
+  moves: [(Trick?, Direction); 22],
+) {
+  var app = App.new()
+  expect_legible(app)
+  expect_legible(App { ..app, is_reading_rules: true })
+  expect_legible(after_votes([Direction.east; 5]))
+
+  app.enter(level)
+  for (trick, lion) in moves {
+    if trick is some(tried) { app.refusal = app.race.prepare(tried) }
+    expect_legible(app)
+    app.vote(lion)
+  }
+
+  app.watch_replay()
+  expect_legible(app)
+}
