@@ -23,8 +23,8 @@ pub const story = """
   """
 
 pub const rules = """
-  You are the lion. Step onto your tail before sunset. It hops away after
-  every second vote, and coils up just before it does.
+  You are the lion. Step onto your tail before sunset. It coils up before
+  every second vote, and then hops if that makes your walk to it longer.
 
   All three heads vote on every step. Two matching votes decide it, and a
   three-way split goes straight on, even into a hedge.
@@ -37,6 +37,7 @@ pub const rules = """
 
   Before each vote you may use one trick, while they last:
     g or s   Block Goat's or Serpent's view of what it wants, for one vote.
+             That hides everything else in the same direction too.
     r        Roar away the nearest peacock, flower or stone in a line.
   Press the key again to aim elsewhere or think better of it. You only pay
   when you vote, which you do with the arrows or h j k l.

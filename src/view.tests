@@ -2,6 +2,7 @@
 import ./chase { Allowance, Chase }
 import ./garden { Plan }
 import ./levels { LevelIndex }
+import ./pages
 import ./race { Race }
 import ./words
 
@@ -278,6 +279,11 @@ test "the whole game can be played through at par" {
 test "the race waits while the rules are shown" {
   expect screen_after(App.new(), "?").contains("Two matching votes decide it")
   expect screen_after(first_garden(), "j?jgn?") == screen_after(first_garden(), "j")
+}
+
+test "the rules fit on their page" {
+  screen = screen_after(App.new(), "?")
+  for line in pages.rules.lines() { expect screen.contains(line) }
 }
 
 test "a catch shows in the garden and in the replay" {
