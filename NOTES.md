@@ -10,9 +10,16 @@ SPEC.md leaves these open. Each has the answer that the game uses today.
   noses, stays where it is, and loses a step of daylight.
 - **What is a wrong turn?** A step that didn't go the way the lion voted, that bumped into
   something, or that led away from the tail. So the lion can be on the winning side of one. The step
-  that catches the tail is never one.
+  that catches the tail is never one. By this rule, every win in gardens 2 and 3 has a wrong turn.
+  The alternative is to count only a step that puts off the quickest catch.
 - **How often can the lion block or roar?** Once between two votes, from a small allowance that
   each garden sets. With no allowance to run out, the lion could hardly ever be outvoted.
+- **Should a block that changes no vote be paid for?** It is. A blocked head that sees nothing else
+  may plod the very way that it wanted, as the goat does at the start of garden 5. The screen shows
+  that before the vote. The alternatives are to refuse that block, or to have the head turn away.
+- **What can a head "actually see"?** It looks along the four straight lines from the chimera, even
+  behind it, and sees past flowers, stones and the tail. So it misses a rose that's diagonally next
+  to it on open lawn. The alternative is sight at any angle, which would change the gardens' pars.
 
 ## Rules that must always hold
 1. Two matching votes always decide the step, and a three-way split always keeps me going straight.
@@ -21,12 +28,11 @@ SPEC.md leaves these open. Each has the answer that the game uses today.
 3. The votes that I'm shown beforehand are the votes that are cast.
 4. I get one block or one roar between votes, and pay for it only when I vote.
 5. Every vote costs one step of daylight, and nothing moves after sunset or the catch.
-6. The replay shows what really happened, and names who outvoted whom at every wrong turn.
+6. The replay shows what really happened, and names who outvoted whom at every wrong turn, or says
+   that all agreed or all differed.
 7. Every garden can be won before sunset.
 
 ## Other rules
-- A head looks along the four straight lines from the chimera, and sees past flowers, stones and the
-  tail.
 - A rose beats a daisy and a hot stone a warm one, at any distance. Between equals the nearer wins,
   and a tie goes straight on, then to the head's own side (the goat's is left), and last of all back.
 - A block covers the whole direction of what that head wants most, for one vote. A head that then
@@ -37,6 +43,7 @@ SPEC.md leaves these open. Each has the answer that the game uses today.
 - A flower or a stone is used up when the chimera steps on it.
 - After every second vote, the tail hops one spot to lengthen the walk to it, trying north, east,
   south and then west. It stays put if it's cornered or can't be reached.
+- A flower or a stone can be told apart under the tail, unless a trick's label is on it too.
 - Sunset is counted in votes, not seconds, and comes four after par. A catch on the last one counts.
 - A step leads away from the tail if it shortens the walk neither around the peacocks nor through
   them.

@@ -38,7 +38,8 @@ These hold in any garden of 11 by 7 spots, and not just the eight in the game.
 - **Tricks.** A trick is allowed exactly when the chase is on, the lion has one left, and it has
   something to work on. A block hides the direction of what that head wanted most, and doesn't sway
   the other. A roar removes just the nearest thing in its line, and never a hedge or what's behind
-  one. Trying a trick is free, and a vote pays for the one that's ready.
+  one. Aiming goes through every roar that's allowed, and then cancels. Trying a trick is free, and
+  a vote pays for the one that's ready.
 - **The garden** loses what's roared at and what's stepped on, and nothing else.
 - **The tail** hops only after every second vote, by one spot, and never once it's stepped on. It
   takes the first of north, east, south and west that lengthens the shortest walk to it, or stays
@@ -50,6 +51,7 @@ These hold in any garden of 11 by 7 spots, and not just the eight in the game.
 - **A wrong turn** is exactly a step that bumped, went against the lion or led away from the tail,
   unless it caught the tail. A playing replay pauses when it comes to one, and a jump skips none.
 - **A best** is set by a vote only if the tail is caught, and a slower catch never replaces it.
+  Choosing a garden or a trick, opening the replay and going back to a step leave the bests alone.
 - Working out a step always ends, and never panics.
 
 The proofs stop at the game's state. None covers a key or anything that's drawn. All but the last
@@ -59,13 +61,17 @@ are about calls that return, so they don't rule out a panic.
 - Every garden can be won, its par is the quickest win, and all but the first need a trick. The
   tests search every way to play.
 - Reading a garden from its drawing, and which reason a refused trick is given.
-- What each key does, and that the game waits in a small terminal. That includes the replay's timer,
-  its stepping and starting over, and that the race stands still while it's shown.
+- What each key does, even when several arrive together, and that the game waits in a small
+  terminal. That includes moving through the list of gardens, the replay's timer and its stepping,
+  and that the race stands still behind the other screens.
 - All the drawing and wording. In random games, the arrows shown are the votes that are cast, every
   forecast comes true, and the replay shows each vote as the player saw it, and marks and counts the
   wrong turns. The replay's account of who won is tried on all 64 ballots, and the shapes on all
-  eight gardens. Gazes, labels and scores have examples. Most colors and decorations have no test.
+  eight gardens. No two things look alike, even under the tail, and nothing is drawn in the color of
+  its background. Gazes, labels and scores have examples. Beyond that, most colors and decorations
+  have no test.
 
 ## What's checked at run time
-Indexes and arithmetic that the compiler can't prove safe, that a garden's drawing is well formed,
-and that the step to show or go back to is on record.
+Indexes and arithmetic that the compiler can't prove safe, and that the step to show or go back to
+is on record. The gardens' drawings are checked earlier: a stray mark, or anything but one chimera
+and one tail, fails the build.
