@@ -1,5 +1,4 @@
 // The gardens of the palace, from the easiest to the hardest.
-import arrays
 import ./chase { Allowance, Chase }
 import ./garden { Plan }
 
@@ -25,7 +24,7 @@ pub const count = 8
 pub type LevelIndex = Int where 0 <= it < count
 
 // The drawings are read when the program is built, so a bad one can't reach a player.
-pub const starts: [Chase; count] = arrays.map(all, level => level.start())
+pub const starts: List<Chase> = all.map(level => level.start())
 
 pub const all: [Level; count] = [
   Level {
