@@ -1,25 +1,12 @@
 # Notes
 
 ## Open questions
-SPEC.md leaves these open. Each has the answer that the game uses today.
+SPEC.md leaves this open. It has the answer that the game uses today.
 
-- **How does a head vote when it sees nothing that it wants?** It still votes, so there are always
-  three votes. It votes to go straight on. If that way is shut, the goat tries left first and the
-  serpent right, and turning back comes last.
-- **What if a split sends the body straight into a hedge?** "Always" wins: the chimera bumps its
-  noses, stays where it is, and loses a step of daylight.
 - **What is a wrong turn?** A step that didn't go the way the lion voted, that bumped into
   something, or that led away from the tail. So the lion can be on the winning side of one. The step
   that catches the tail is never one. By this rule, every win in gardens 2 and 3 has a wrong turn.
   The alternative is to count only a step that puts off the quickest catch.
-- **How often can the lion block or roar?** Once between two votes, from a small allowance that
-  each garden sets. With no allowance to run out, the lion could hardly ever be outvoted.
-- **Should a block that changes no vote be paid for?** It is. A blocked head that sees nothing else
-  may plod the very way that it wanted, as the goat does at the start of garden 5. The screen shows
-  that before the vote. The alternatives are to refuse that block, or to have the head turn away.
-- **What can a head "actually see"?** It looks along the four straight lines from the chimera, even
-  behind it, and sees past flowers, stones and the tail. So it misses a rose that's diagonally next
-  to it on open lawn. The alternative is sight at any angle, which would change the gardens' pars.
 
 ## Rules that must always hold
 1. Two matching votes always decide the step, and a three-way split always keeps me going straight.
@@ -33,10 +20,17 @@ SPEC.md leaves these open. Each has the answer that the game uses today.
 7. Every garden can be won before sunset.
 
 ## Other rules
+- A head looks only along the four straight lines from the chimera, even behind it, and sees past
+  flowers, stones and the tail.
+- A head that sees nothing that it wants follows the path: it votes to go straight on. If that way
+  is shut, the goat tries left first and the serpent right, and turning back comes last.
+- A split into a hedge bumps: the chimera stays where it is, and loses a step of daylight.
+- Tricks come one to a vote, from an allowance that each garden sets.
 - A rose beats a daisy and a hot stone a warm one, at any distance. Between equals the nearer wins,
   and a tie goes straight on, then to the head's own side (the goat's is left), and last of all back.
 - A block covers the whole direction of what that head wants most, for one vote. A head that then
-  sees nothing follows the path, which may lead that same way.
+  sees nothing follows the path, which may lead that same way. A block that changes no vote is
+  still paid for.
 - A roar removes the nearest peacock, flower or stone in a straight line for good, at any distance,
   but not through a hedge.
 - A trick that has nothing to work on is refused, and costs nothing.
