@@ -76,6 +76,11 @@ pub spec fn Chase.allows(self, trick: Trick) -> Bool {
 
 pub spec fn Chase.without_trick(self) -> Chase { Chase { ..self, trick: none } }
 
+// The same moment with this choice of trick, or with none if that one isn't allowed.
+pub spec fn Chase.with_trick(self, choice: Trick?) -> Chase {
+  if choice is some(trick) and @allows(trick) { Chase { ..self, trick } } else { @without_trick() }
+}
+
 pub fn Chase.refusal(self, trick: Trick) -> Refusal? {
   claim (result is none) == @allows(trick)
 

@@ -1,13 +1,54 @@
-// Sets up small chases, and reads back what was drawn.
+// Sets up small chases, solves them the slow way, and reads back what was drawn.
 import extra/tui { Frame, Style }
 import ./chase { Allowance, Chase, Trick }
-import ./garden { Plan }
+import ./garden { Plan, Tile }
 import ./grid { Direction }
+import ./neighbors { Neighbor }
 
 pub fn chase_in(drawing: Str, trick: Trick? = none) -> Chase {
   var chase = Chase(Plan(drawing), 9, Allowance { blocks: 1, roars: 1 })
   if trick is some(chosen) { expect chase.prepare(chosen) is none }
   chase
+}
+
+// A garden for tests to draw at random, which is small enough to search in full at every vote.
+pub data SmallGarden { tiles: [Tile; 8], blocks: Few, roars: Few }
+type Few = Int where 0 <= it <= 2
+
+pub fn SmallGarden.start(self) -> Chase {
+  [a, b, c, d, e, f, g, h] = @tiles
+  drawing = """
+    {a.mark}.{b.mark}.{c.mark}
+    >.{d.mark}T{e.mark}
+    {f.mark}.{g.mark}.{h.mark}
+    """
+  Chase(Plan(drawing), 8, Allowance { blocks: @blocks, roars: @roars })
+}
+
+// Every state that one move can lead to, with any trick or none.
+fn successors(chase: Chase) -> List<Chase> {
+  tricks = Neighbor.all.map(neighbor => Trick.block(neighbor))
+    + Direction.all.map(direction => Trick.roar(direction))
+  var choices: List<Chase> = [chase]
+  for trick in tricks {
+    var ready = chase
+    if ready.prepare(trick) is none { choices.push(ready) }
+  }
+
+  choices.flat_map(ready => Direction.all.map(lion => ready.after(lion)))
+}
+
+// Tries every way to play, breadth first. Returns none if none of them catches the tail.
+pub fn fewest_steps(start: Chase) -> Int? {
+  if start.ending() == :caught { return 0 }
+
+  var states: List<Chase> = [start]
+  for steps in 1..=start.daylight {
+    states = Set.of(states.flat_map(chase => successors(chase))).keys()
+    if states.any(chase => chase.ending() == :caught) { return steps }
+  }
+
+  none
 }
 
 // This doesn't call `words.arrow`, so that the tests check it.

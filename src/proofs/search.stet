@@ -1,0 +1,84 @@
+// Why the search misses no catch.
+part of search
+
+// Every catch takes at least `steps` votes, and is as quick by way of one of the chases `reached`.
+spec fn is_frontier(reached: Set<Chase>, start: Chase, steps: Int) -> Bool {
+  (every chase in reached { chase.daylight == start.daylight - steps }) and every total: Int {
+    can_catch(start, total) == can_any_catch(reached, total - steps)
+  }
+}
+
+spec fn can_any_catch(chases: Set<Chase>, steps: Int) -> Bool {
+  any chase in chases { can_catch(chase, steps) }
+}
+
+spec fn is_one_vote_on(reached: Set<Chase>, found: Set<Chase>) -> Bool {
+  (every next in found {
+    any chase in reached { leads_to(chase, next) }
+  })
+    and every chase in reached {
+      every next: Chase {
+        if leads_to(chase, next) and is_within_reach(next) { found.has(next) }
+      }
+    }
+}
+
+proof fn same_way(ready: Chase, one: Direction, other: Direction) {
+  require ready.ending() is none
+  require ready.ballot(one).decide(ready.heading) == ready.ballot(other).decide(ready.heading)
+  claim ready.after(one) == ready.after(other)
+}
+
+spec fn gap(chase: Chase) -> Int {
+  (chase.chimera.x - chase.tail.x).abs() + (chase.chimera.y - chase.tail.y).abs()
+}
+
+// The chimera goes one spot at most, and so does the tail if it's rested and gets away.
+proof fn one_vote(chase: Chase, next: Chase) {
+  require leads_to(chase, next)
+  claim next.daylight == chase.daylight - 1 and next.is_tail_rested != chase.is_tail_rested
+  claim gap(chase) - gap(next) <= if chase.is_tail_rested and gap(next) > 0 { 2 } else { 1 }
+}
+
+proof fn catch_is_within_reach(chase: Chase, steps: Int) {
+  require can_catch(chase, steps)
+  claim is_within_reach(chase)
+  decreases max(steps, 0)
+
+  prove every next: Chase {
+    if steps > 0 and leads_to(chase, next) and can_catch(next, steps - 1) { is_within_reach(chase) }
+  } by {
+    one_vote(chase, next)
+    catch_is_within_reach(next, steps - 1)
+  }
+}
+
+proof fn frontier_moves_on(reached: Set<Chase>, found: Set<Chase>, start: Chase, steps: Int) {
+  require is_frontier(reached, start, steps) and is_one_vote_on(reached, found)
+  require every chase in reached { chase.chimera != chase.tail }
+  claim is_frontier(found, start, steps + 1)
+
+  prove every chase: Chase, next: Chase {
+    if leads_to(chase, next) { next.daylight == chase.daylight - 1 }
+  } by {
+    one_vote(chase, next)
+  }
+
+  prove every total: Int {
+    can_any_catch(reached, total - steps) == can_any_catch(found, total - (steps + 1))
+  } by {
+    same_catches(reached, found, total - steps)
+  }
+}
+
+proof fn same_catches(reached: Set<Chase>, found: Set<Chase>, steps: Int) {
+  require is_one_vote_on(reached, found)
+  require every chase in reached { chase.chimera != chase.tail }
+  claim can_any_catch(reached, steps) == can_any_catch(found, steps - 1)
+
+  prove every next: Chase {
+    if can_catch(next, steps - 1) { is_within_reach(next) }
+  } by {
+    catch_is_within_reach(next, steps - 1)
+  }
+}

@@ -1,0 +1,32 @@
+import ./garden { Plan }
+import ./helpers { SmallGarden, chase_in, fewest_steps }
+import ./levels
+
+test "the quickest catch from the start of each garden is its par" {
+  level = levels.all[each(0..levels.count)]
+  expect quickest_catch(level.start()) == level.par
+}
+
+test "a catch on the last step of daylight is found, and none after it" {
+  expect quickest_catch(Chase(Plan(">...T"), 4)) == 4
+  expect quickest_catch(Chase(Plan(">...T"), each(0, 3))) is none
+}
+
+test "a trick that's ready can be taken back" {
+  expect quickest_catch(chase_in("d>PT", :roar(:west))) == quickest_catch(chase_in("d>PT"))
+  expect quickest_catch(chase_in("d>PT")) is not none
+}
+
+test "at every moment of a race, it agrees with a search that leaves nothing out" (
+  garden: SmallGarden,
+  moves: [(Trick?, Direction); 8],
+) {
+  var chase = garden.start()
+  for (trick, lion) in moves {
+    if chase.ending() is not none { break }
+    if trick is some(tried) { _ = chase.prepare(tried) }
+
+    chase = chase.after(lion)
+    expect quickest_catch(chase) == fewest_steps(chase)
+  }
+}
