@@ -2,7 +2,8 @@
 import ./garden { Garden }
 import ./grid { Spot }
 import ./paths { Paths, is_longer_walk }
-import ./race { Step }
+import ./race { Race, Step }
+import ./search { can_catch }
 
 // Why a step counts as a wrong turn.
 pub type Mishap = bump | overruled | astray
@@ -61,6 +62,19 @@ fn without_peacocks(take garden: Garden) -> Garden {
   }
 
   garden
+}
+
+// Whether some catch that was open just before this step is out of reach just after it.
+pub spec fn puts_off_the_catch(step: Step) -> Bool {
+  any steps: Int {
+    can_catch(step.before.without_trick(), steps) and not can_catch(step.after, steps - 1)
+  }
+}
+
+// The votes that are blamed are the ones that mattered.
+pub proof fn blames_what_mattered(race: Race, index: Size) {
+  require index < race.steps.size
+  claim (mishap(race.steps[index]) is not none) == puts_off_the_catch(race.steps[index])
 }
 
 pub type Replay {

@@ -1,8 +1,8 @@
 import ./chase { Trick }
 import ./grid { Direction }
-import ./helpers { arrow, chase_in, line_at, style_at, text_at }
+import ./helpers { SmallGarden, arrow, chase_in, fewest_steps, line_at, style_at, text_at }
 import ./levels { LevelIndex }
-import ./race { Race }
+import ./race { Race, Step }
 import ./replay { Mishap }
 
 // The neighbors plod east to a catch on the fifth step, so any other vote is a wrong turn.
@@ -78,6 +78,79 @@ test "the replay of any race shows each vote as the player saw it, and marks its
   }
 
   expect offer.contains("with {wrong_turns} wrong turn")
+}
+
+// Returns what the replay says of each step, after its number.
+fn verdicts(app: App) -> List<Text> {
+  var film = Replay(app.race.steps) else return []
+  List.filled_by(film.steps.size, _ => {
+    line = line_at(draw(App { ..app, screen: :replay(film) }), 1, report_row)
+    film.forward()
+    Text((line.cut('.').1 else panic("a step has no number")).trim())
+  })
+}
+
+// Follows the rule's own words, with the slow search. Both catches count from the race's start.
+fn fair_verdict(index: Int, step: Step) -> Text {
+  var before = step.before
+  before.drop_trick()
+  was = index + (fewest_steps(before) else return "")
+  now = index + 1 + (fewest_steps(step.after) else return "Wrong turn: it lost the race.")
+  match now - was {
+    0 => ""
+    1 => "Wrong turn: it cost 1 step."
+    else => "Wrong turn: it cost {now - was} steps."
+  }
+}
+
+// A vote with its trick, or going back to play on from a step.
+type Move = vote(Trick?, Direction) | rewind(u8)
+
+test "a vote is blamed just if it puts off the quickest catch, and for what it cost" (
+  garden: SmallGarden,
+  moves: [Move; 12],
+) {
+  var app = App { ..App.new(), screen: :race, race: Race(garden.start()) }
+  for move in moves {
+    match move {
+      :vote(trick, lion) => {
+        if trick is some(tried) { _ = app.race.prepare(tried) }
+        app.vote(lion)
+      }
+      :rewind(index) => if index < app.race.steps.size { app.race.rewind(index) }
+    }
+
+    steps = app.race.steps
+    expect verdicts(app) == List.filled_by(steps.size, index => fair_verdict(index, steps[index]))
+  }
+}
+
+// Plays to the end, and checks that the wrong turns account for how the race came out.
+fn expect_accounted_for(start: Chase, par: Int, moves: [(Trick?, Direction)]) {
+  var app = App { ..App.new(), screen: :race, race: Race(start) }
+  for (trick, lion) in moves {
+    if trick is some(tried) { _ = app.race.prepare(tried) }
+    expect not draw(app).text().contains("rong turn") or app.race.now.ending() is not none
+    app.vote(lion)
+  }
+
+  var blamed = verdicts(app).filter(verdict => verdict != "")
+  expect line_at(draw(app), 1, report_row + 3).contains("with {blamed.size} wrong turn")
+  if app.race.now.ending() == :sunset { expect blamed.pop() == "Wrong turn: it lost the race." }
+
+  costs =
+    blamed.map(verdict => verdict.words().get(4)?.to_int() else panic("{verdict} has no cost"))
+  expect costs.all(cost => cost > 0)
+  if app.race.now.ending() == :caught { expect costs.sum() == app.race.steps.size - par }
+}
+
+test "a win's costs add up to the steps over par, and a loss ends with the vote that lost it" (
+  level: LevelIndex,
+  garden: SmallGarden,
+  moves: [(Trick?, Direction); 22],
+) {
+  expect_accounted_for(levels.starts[level], levels.all[level].par, moves)
+  if fewest_steps(garden.start()) is some(par) { expect_accounted_for(garden.start(), par, moves) }
 }
 
 test "a garden shows its own tip, and a catch its own steps and par" {
