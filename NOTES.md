@@ -1,12 +1,7 @@
 # Notes
 
 ## Open questions
-SPEC.md leaves this open. It has the answer that the game uses today.
-
-- **What is a wrong turn?** A step that didn't go the way the lion voted, that bumped into
-  something, or that led away from the tail. So the lion can be on the winning side of one. The step
-  that catches the tail is never one. By this rule, every win in gardens 2 and 3 has a wrong turn.
-  The alternative is to count only a step that puts off the quickest catch.
+None.
 
 ## Rules that must always hold
 1. Two matching votes always decide the step, and a three-way split always keeps me going straight.
@@ -18,6 +13,8 @@ SPEC.md leaves this open. It has the answer that the game uses today.
 6. The replay shows what really happened, and names who outvoted whom at every wrong turn, or says
    that all agreed or all differed.
 7. Every garden can be won before sunset.
+8. A race won at par has no wrong turn, and in a slower win their costs add up to the steps over par.
+9. A race that ends at sunset has exactly one vote that lost it, and that's its last wrong turn.
 
 ## Other rules
 - A head looks only along the four straight lines from the chimera, even behind it, and sees past
@@ -39,8 +36,12 @@ SPEC.md leaves this open. It has the answer that the game uses today.
   south and then west. It stays put if it's cornered or can't be reached.
 - A flower or a stone can be told apart under the tail, unless a trick's label is on it too.
 - Sunset is counted in votes, not seconds, and comes four after par. A catch on the last one counts.
-- A step leads away from the tail if it shortens the walk neither around the peacocks nor through
-  them.
+- A vote is judged with its trick, by the quickest catch that any play could reach before sunset:
+  from just before it with no trick ready, and from just after it, both counted from the start of
+  the race. It's a wrong turn if the catch is now later ("it cost 2 steps") or is no longer possible
+  ("it lost the race"). Nothing else is one, so no vote is after the race is lost.
+- During a race, only the replay tells of wrong turns.
+- Starting the program and every key take under half a second, in every garden.
 - The replay stops at each wrong turn. Playing on from it gives back the daylight and tricks of that
   moment, and forgets the later steps.
 - Every garden is open from the start. Best catches last until you quit, and nothing is saved.

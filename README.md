@@ -4,7 +4,8 @@ palace garden, and all three heads vote on every step.
 
 The goat votes for flowers and the serpent for warm stones, and you see their votes before you cast
 yours. Side with one of them, or first change their minds with a block or a roar. Catch the tail
-before sunset in each of eight gardens, and watch the replay to see who outvoted whom.
+before sunset in each of eight gardens, and watch the replay to see who outvoted whom. It marks
+your wrong turns: the votes that put off the quickest catch, or lost the race.
 
 ## Playing
 It needs a UTF-8 terminal of at least 80 columns by 24 rows.
@@ -48,11 +49,12 @@ These hold in any garden of 11 by 7 spots, and not just the eight in the game.
   race.
 - **The record** has every vote, with the heads' intentions from just before it and what came of it,
   and no gaps. Going back to a step gives back the garden, tail, daylight and tricks of that moment.
-- **A wrong turn** is exactly a step that bumped, went against the lion or led away from the tail,
-  unless it caught the tail. A playing replay pauses when it comes to one, and a jump skips none.
+- **A wrong turn** is exactly a vote that, with its trick, put off the quickest catch that any play
+  could reach before sunset, or left none. The reason and the cost that are worked out for it are
+  the true ones. A playing replay pauses when it comes to one, and a jump skips none.
 - **A best** is set by a vote only if the tail is caught, and a slower catch never replaces it.
   Choosing a garden or a trick, opening the replay and going back to a step leave the bests alone.
-- Working out a step always ends, and never panics.
+- Working out a step, or the quickest catch, always ends, and never panics.
 
 The proofs stop at the game's state. None covers a key or anything that's drawn. All but the last
 are about calls that return, so they don't rule out a panic.

@@ -31,7 +31,6 @@ pub const rules = """
 
   Goat votes for flowers:    a rose (@) before a daisy *
   Serpent votes for stones:  a hot stone ≈≈≈ before a warm one ~
-
   Between equals, the nearer wins. A head looks in four straight lines, as
   far as a hedge or a peacock. If it sees nothing, it follows the path.
 
@@ -41,4 +40,7 @@ pub const rules = """
     r        Roar away the nearest peacock, flower or stone in a line.
   Press the key again to aim elsewhere or think better of it. You only pay
   when you vote, which you do with the arrows or h j k l.
+
+  A wrong turn is a vote that, with its trick, puts off the quickest catch
+  or loses a race that could still be won. The replay marks each one.
   """

@@ -70,7 +70,14 @@ test "for every ballot, the replay says how each head fared and who outvoted who
   }
 
   before = chase_in(">..T")
-  step = Step { before, ballot: vote.Ballot { lion, goat, serpent }, after: before.after(:east) }
+  step = Step {
+    before,
+    ballot: vote.Ballot { lion, goat, serpent },
+    after: before.after(:east),
+    quickest_before: 3,
+    quickest_after: 2,
+  }
+
   var frame = Frame.new((80, 24))
   draw_ballot(edit frame, step)
   expect vote_lines(frame, 3) == [

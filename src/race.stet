@@ -1,9 +1,18 @@
 // A chase from its start: every step that was taken, and how things stand now.
 import ./chase { Chase, Refusal, Trick }
 import ./grid { Direction }
+import ./search { is_quickest, quickest_catch }
 import ./vote { Ballot }
 
-pub data Step { before: Chase, ballot: Ballot, after: Chase }
+pub data Step {
+  before: Chase,
+  ballot: Ballot,
+  after: Chase,
+
+  // The fewest votes that could still catch the tail, or none if the race was lost.
+  quickest_before: Size?,
+  quickest_after: Size?,
+}
 
 pub fn Step.is_bump(self) -> Bool { @after.chimera == @before.chimera }
 
@@ -18,6 +27,12 @@ spec fn Step.is_faithful(self) -> Bool {
 pub type Race { pub readonly steps: List<Step> = [], pub readonly now: Chase }
   // The record is true: each step has the votes that were cast, and what came of them.
   claim every step in @steps { step.is_faithful() }
+
+  // Each step knows the quickest catch from just before it and its trick, and from just after it.
+  claim every step in @steps {
+    is_quickest(step.before.without_trick(), step.quickest_before)
+      and is_quickest(step.after, step.quickest_after)
+  }
 
   // It has no gaps: all that happens between two steps, or after the last, is a choice of trick.
   claim every index in 1..@steps.size {
@@ -68,15 +83,29 @@ pub fn Race.vote(edit self, lion: Direction) {
     self == old self
   } else {
     @now == (old @now).after(lion)
-      and @steps
-        == old @steps + [Step { before: old @now, ballot: (old @now).ballot(lion), after: @now }]
+      and @steps.last() is some(step)
+      and @steps == old @steps + [step]
+      and (step.before, step.ballot, step.after) == (old @now, (old @now).ballot(lion), @now)
   }
 
   if @now.ending() is not none { return }
 
-  step = Step { before: @now, ballot: @now.ballot(lion), after: @now.after(lion) }
+  // Searching as each vote is cast spreads out work that would hold up the opening of a replay.
+  after = @now.after(lion)
+  step = Step {
+    before: @now,
+    ballot: @now.ballot(lion),
+    after,
+    quickest_before: if @steps.last() is some(last) {
+      last.quickest_after
+    } else {
+      quickest_catch(@now)
+    },
+    quickest_after: quickest_catch(after),
+  }
+
   @steps.push(step)
-  @now = step.after
+  @now = after
 }
 
 // Goes back to just before a step, and before any trick that came with it.

@@ -1,67 +1,15 @@
 // Going back over a race, and picking out its wrong turns.
-import ./garden { Garden }
-import ./grid { Spot }
-import ./paths { Paths, is_longer_walk }
 import ./race { Race, Step }
-import ./search { can_catch }
+import ./search { can_catch, is_quickest }
 
-// Why a step counts as a wrong turn.
-pub type Mishap = bump | overruled | astray
-
-// Whether the step shortens the walk to the tail, either around the peacocks or through them.
-spec fn shortens_a_walk(step: Step) -> Bool {
-  around = step.before.garden_at_vote()
-  (tail, from, to) = (step.before.tail, step.before.chimera, step.after.chimera)
-  is_longer_walk(around, tail, from, to) or is_longer_walk(without_peacocks(around), tail, from, to)
-}
+// Why a step counts as a wrong turn: it put off the quickest catch by so many steps, or for good.
+pub type Mishap = delay(Int) | lost
 
 pub fn mishap(step: Step) -> Mishap? {
-  // Short of the catch, no step that went nowhere or against the lion's vote is overlooked.
-  claim if result is none and step.after.chimera != step.after.tail {
-    step.before.chimera != step.after.chimera and step.after.heading == step.ballot.lion
-  }
-
-  // No good step is blamed, and the reason that's given is the true one.
-  spec is_catch = step.after.chimera == step.after.tail
-  spec moved_on = not is_catch and step.after.chimera != step.before.chimera
-  spec is_lions_way = step.after.heading == step.ballot.lion
-  claim (result == :bump) == (not is_catch and not moved_on)
-  claim (result == :overruled) == (moved_on and not is_lions_way)
-  claim (result == :astray) == (moved_on and is_lions_way and not shortens_a_walk(step))
-
-  if step.after.ending() == :caught { return none }
-  if step.is_bump() { return :bump }
-  if step.after.heading != step.ballot.lion { return :overruled }
-  if leads_away(step) { :astray } else { none }
-}
-
-// It's as sensible to walk around a peacock as to head for it and roar, so a step only leads away
-// from the tail if it helps with neither.
-fn leads_away(step: Step) -> Bool {
-  garden = step.before.garden_at_vote()
-  not gets_nearer(step, garden) and not gets_nearer(step, without_peacocks(garden))
-}
-
-fn gets_nearer(step: Step, garden: Garden) -> Bool {
-  Paths(garden, step.before.tail).is_farther(step.before.chimera, step.after.chimera)
-}
-
-fn without_peacocks(take garden: Garden) -> Garden {
-  claim every spot: Spot {
-    result.at(spot) == if (old garden).at(spot) == :peacock { :lawn } else { (old garden).at(spot) }
-  }
-
-  spots = grid.spots()
-  for index, spot in spots {
-    invariant every other: Spot {
-      tile = (old garden).at(other)
-      garden.at(other) == if tile == :peacock and spots[..index].has(other) { :lawn } else { tile }
-    }
-
-    if garden.at(spot) == :peacock { garden.clear(spot) }
-  }
-
-  garden
+  before = try step.quickest_before
+  after = step.quickest_after else return :lost
+  cost = 1 + after - before  // The step itself counts too.
+  if cost > 0 { :delay(cost) } else { none }
 }
 
 // Whether some catch that was open just before this step is out of reach just after it.
@@ -71,10 +19,22 @@ pub spec fn puts_off_the_catch(step: Step) -> Bool {
   }
 }
 
-// The votes that are blamed are the ones that mattered.
+// The votes that are blamed are the ones that mattered, and the reason that's given is true.
 pub proof fn blames_what_mattered(race: Race, index: Size) {
   require index < race.steps.size
-  claim (mishap(race.steps[index]) is not none) == puts_off_the_catch(race.steps[index])
+
+  spec step = race.steps[index]
+  spec before = step.before.without_trick()
+  claim (mishap(step) is not none) == puts_off_the_catch(step)
+  claim (mishap(step) == :lost) == (not is_quickest(before, none) and is_quickest(step.after, none))
+  claim if mishap(step) is some(:delay(cost)) {
+    every steps: Size {
+      can_catch(before, steps) == can_catch(step.after, steps - 1 + cost)
+    }
+  }
+
+  prove if step.quickest_before is some(fewest) { can_catch(before, fewest) }
+  prove if step.quickest_after is some(fewest) { can_catch(step.after, fewest) }
 }
 
 pub type Replay {

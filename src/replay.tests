@@ -3,32 +3,38 @@ import ./garden { Plan }
 import ./grid { Direction }
 import ./race { Race }
 
-fn replay_of(drawing: Str, votes: [Direction]) -> Replay {
-  var race = Race(Chase(Plan(drawing), 20))
+fn replay_of(drawing: Str, votes: [Direction], daylight: Size = 20) -> Replay {
+  var race = Race(Chase(Plan(drawing), daylight))
   for lion in votes { race.vote(lion) }
   Replay(race.steps) else panic("no vote was held")
 }
 
 fn mishap_in(drawing: Str, lion: Direction) -> Mishap? { mishap(replay_of(drawing, [lion]).step()) }
 
-test "a wrong turn bumps, goes against the lion's vote, or leads away from the tail" {
-  expect mishap_in("d^w.T", :north) == :bump
-  expect mishap_in(">..T", :north) == :overruled
-  expect mishap_in("#.\nd^w.T", :south) == :overruled
-  expect mishap_in("d^w.T", :west) == :astray
-  expect mishap_in("d^w.T", :east) is none
+test mishap_in {
+  "d^w.T", :north => :delay(1)  // a bump
+  "d^w.T", :west  => :delay(2)
+  "d^w.T", :east  => none
+}
+
+test "an outvoted lion or a step away from the tail isn't blamed if it costs nothing" {
+  expect mishap_in(">..T", :north) is none
+
+  // Both neighbors want to go west first, and the tail is still caught after that.
+  detour = replay_of("dw>.T", [:west]).step()
+  expect mishap(detour) is none and detour.quickest_after is not none
 }
 
 test "the catch isn't a wrong turn, whoever voted for it" { expect mishap_in(">T", :west) is none }
 
-test "it's right both to head for a peacock that's in the way, and to go around it" {
-  drawing = ".d^wPT\n#.###.\n#....."
-  expect mishap_in(drawing, each(Direction.east, :west)) is none
+test "a delay past sunset loses the race, and nothing after that is blamed" {
+  steps = replay_of("d...>...wT", [Direction.west; 3], daylight: 7).steps
+  expect steps.map(step => mishap(step)) == [:delay(2), :lost, none]
 }
 
 // The second and fourth steps are wrong turns.
 fn stroll() -> Replay {
-  replay_of(">.........T", [:east, :north, :east, :south, :east, :east])
+  replay_of("d.>......wT", [:east, :west, :east, :west, :east, :east])
 }
 
 test "playing pauses at every wrong turn and at the end, and then starts over" {
@@ -40,7 +46,7 @@ test "playing pauses at every wrong turn and at the end, and then starts over" {
   }
 
   expect pauses == [1, 3, 5, 1]
-  expect not replay_of(">...T", [:north, :east]).is_playing
+  expect not replay_of("d.>..wT", [:west, :east]).is_playing
 }
 
 test "a replay of just one step can be stopped" {

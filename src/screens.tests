@@ -5,33 +5,37 @@ import ./levels { LevelIndex }
 import ./race { Race, Step }
 import ./replay { Mishap }
 
-// The neighbors plod east to a catch on the fifth step, so any other vote is a wrong turn.
+// The tail is cornered five steps to the east, so a step to the west is a wrong turn.
 fn after_votes(votes: [Direction]) -> App {
-  var app = App { ..App.new(), screen: :race, race: Race(chase_in(">....T")) }
+  var app = App { ..App.new(), screen: :race, race: Race(chase_in("d.>...wT")) }
   for lion in votes { app.vote(lion) }
   app
 }
 
-fn offer_after(votes: [Direction]) -> Text { line_at(draw(after_votes(votes)), 1, report_row + 3) }
+fn offer_after(first_votes: [Direction]) -> Text {
+  line_at(draw(after_votes(first_votes + [Direction.east; 9])), 1, report_row + 3)
+}
 
 test offer_after {
-  [:east, :east, :east, :east, :east]   => "Press p for the replay, with 0 wrong turns."
-  [:north, :east, :east, :east, :west]  => "Press p for the replay, with 1 wrong turn."
-  [:east, :north, :east, :south, :east] => "Press p for the replay, with 2 wrong turns."
+  []                           => "Press p for the replay, with 0 wrong turns."
+  [:west]                      => "Press p for the replay, with 1 wrong turn."
+  [:east, :west, :east, :west] => "Press p for the replay, with 2 wrong turns."
 }
 
 test "the timeline has every step, with a mark under just the wrong turns" {
-  var app = after_votes([:east, :north, :east, :south, :east])
+  var app = after_votes([:east, :west, :east, :west, :east])
   app.watch_replay()
-  expect line_at(draw(app), 0, report_row + 3) == "[→]→ → → →"
+  expect line_at(draw(app), 0, report_row + 3) == "[→]← → ← →"
   expect line_at(draw(app), 0, report_row + 4) == "   !   !"
 }
 
-table blame(mishap: Mishap?) -> Str {
-  none             => ""
-  some(:bump)      => " Wrong turn: it went nowhere."
-  some(:overruled) => " Wrong turn: it wasn't your way."
-  some(:astray)    => " Wrong turn: it led away from the tail."
+fn blame(mishap: Mishap?) -> Text {
+  match mishap {
+    none => ""
+    some(:delay(1)) => " Wrong turn: it cost 1 step."
+    some(:delay(steps)) => " Wrong turn: it cost {steps} steps."
+    some(:lost) => " Wrong turn: it lost the race."
+  }
 }
 
 // The sky, the garden and the heads, without the forecast or the ballot below the heads.

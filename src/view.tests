@@ -168,22 +168,25 @@ test "n stays in the same garden" {
 }
 
 test "the replay names who outvoted whom at each wrong turn" {
-  // The lion sides with the goat and goes astray, and is then dragged back.
+  // The lion sides with the goat and goes astray.
   expect screen_after(app_in(crossing), "hkp").contains(
     each(
-      "Replay 1 of 2. Wrong turn: it led away from the tail.",
+      "Replay 1 of 2. Wrong turn: it cost 2 steps.",
       "Lion and Goat outvoted Serpent: ←",
       "→ Serpent  outvoted",
       "Sunset in 9 steps",
     )
   )
-  expect screen_after(app_in(crossing), "hkpj").contains(
-    each(
-      "Replay 2 of 2. Wrong turn: it wasn't your way.",
-      "Goat and Serpent outvoted Lion: →",
-      "↑ Lion     outvoted",
-      " ←[→]",
-    )
+
+  // The lion is dragged back, where blocking the serpent would have caught the tail.
+  expect screen_after(app_in("dw^T", daylight: 2), "llp").contains(
+    each("Replay 1 of 2. Wrong turn: it lost the race.", "Goat and Serpent outvoted Lion: ←")
+  )
+}
+
+test "the replay names who outvoted whom at the other steps too" {
+  expect screen_after(app_in(crossing), "hkpl").contains(
+    each("Replay 2 of 2.\n", "Goat and Serpent outvoted Lion: →", "↑ Lion     outvoted", " ←[→]")
   )
 }
 
@@ -270,9 +273,12 @@ test "the replay shows the lion's tricks, and leaves the race as it was" {
   expect screen_after(app_in(crossing), "hkplhp") == screen_after(app_in(crossing), "hk")
 }
 
+// A step to the west is a wrong turn.
+const corridor = "d.>....wT"
+
 test "the replay plays by itself as far as the first wrong turn" {
-  var app = app_in(">......T"), session = ui.Session.new((80, 24)), shown = List<Int>()
-  session.send_keys("llklp")
+  var app = app_in(corridor), session = ui.Session.new((80, 24)), shown = List<Int>()
+  session.send_keys("llhlp")
   for _ in 0..5 {
     _ = render(edit session, edit app)
     if app.screen is :replay(film) { shown.push(film.at) }
@@ -284,8 +290,8 @@ test "the replay plays by itself as far as the first wrong turn" {
 
 // Returns the step that's shown, and whether it's playing. Steps 2 and 4 are the wrong turns.
 fn replay_after(keys: Str) -> (Int, Bool) {
-  var app = app_in(">......T")
-  _ = type_keys(edit app, "llklklp{keys}")
+  var app = app_in(corridor)
+  _ = type_keys(edit app, "llhlhlp{keys}")
   :replay(film) = app.screen else panic("the replay isn't shown")
   (film.at, film.is_playing)
 }
@@ -305,11 +311,11 @@ test replay_after {
 
 test "Space says what it will do, and doesn't play past a wrong first step" {
   expect screen_after(app_in(">...T"), "llp").contains("Space stop")
-  expect screen_after(app_in(">...T"), "klpl ").contains(each("Replay 1 of 2.", "Space play"))
+  expect screen_after(app_in(corridor), "hlpl ").contains(each("Replay 1 of 2.", "Space play"))
 }
 
 test "Enter in the replay goes back to the vote that's shown, and forgets all the later ones" {
-  expect screen_after(app_in(">......T"), "llklklpj\r") == screen_after(app_in(">......T"), "ll")
+  expect screen_after(app_in(corridor), "llhlhlpj\r") == screen_after(app_in(corridor), "ll")
 }
 
 test "Esc leaves the replay or the rules, and so does Enter the rules" {
@@ -357,6 +363,10 @@ test "the whole game can be played through at par" {
 test "the race waits while the rules are shown" {
   expect screen_after(App.new(), "?").contains("Two matching votes decide it")
   expect screen_after(first_garden(), "j?jgn?") == screen_after(first_garden(), "j")
+}
+
+test "the rules say what a wrong turn is" {
+  expect screen_after(App.new(), "?").contains("A wrong turn is a vote that")
 }
 
 test "the rules fit on their page" {

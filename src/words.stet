@@ -50,10 +50,11 @@ pub fn report(step: Step) -> Text {
   if step.is_bump() { "{verdict}: {way}, bump! Three sore noses." } else { "{verdict}: {way}" }
 }
 
-pub table regret(mishap: Mishap) -> Str {
-  :bump      => "it went nowhere"
-  :overruled => "it wasn't your way"
-  :astray    => "it led away from the tail"
+pub fn regret(mishap: Mishap) -> Text {
+  match mishap {
+    :delay(steps) => "it cost {steps.with_noun("step", "steps")}"
+    :lost => "it lost the race"
+  }
 }
 
 // Says what would come of the lion's vote.

@@ -82,3 +82,17 @@ proof fn same_catches(reached: Set<Chase>, found: Set<Chase>, steps: Int) {
     catch_is_within_reach(next, steps - 1)
   }
 }
+
+proof fn ignores_the_ready_trick(chase: Chase) {
+  claim every steps: Int {
+    can_catch(chase, steps) == can_catch(chase.without_trick(), steps)
+  }
+
+  prove every trick: Trick? {
+    chase.with_trick(trick) == chase.without_trick().with_trick(trick)
+  }
+
+  prove every next: Chase {
+    leads_to(chase, next) == leads_to(chase.without_trick(), next)
+  }
+}
