@@ -52,6 +52,9 @@ These hold in any garden of 11 by 7 spots, and not just the eight in the game.
 - **A wrong turn** is exactly a vote that, with its trick, put off the quickest catch that any play
   could reach before sunset, or left none. The reason and the cost that are worked out for it are
   the true ones. A playing replay pauses when it comes to one, and a jump skips none.
+- **The wrong turns add up,** in any garden that can be won. A win's costs come to its steps over
+  the quickest win, which itself has no wrong turn. A race that ends at sunset has exactly one vote
+  that lost it, and no wrong turn after that.
 - **A best** is set by a vote only if the tail is caught, and a slower catch never replaces it.
   Choosing a garden or a trick, opening the replay and going back to a step leave the bests alone.
 - Working out a step, or the quickest catch, always ends, and never panics.

@@ -32,6 +32,9 @@ pub type Chase {
   claim if @trick is some(:block(_)) { @allowance.blocks > 0 }
   claim if @trick is some(:roar(_)) { @allowance.roars > 0 }
 
+  // That trick is one that the rules allow, so the search for the quickest catch tries it.
+  claim if @trick is some(trick) { @allows(trick) }
+
 pub fn Chase.new(plan: Plan, daylight: Size, allowance: Allowance = Allowance {}) -> Chase {
   claim result.garden == plan.garden and result.tail == plan.tail
   claim result.chimera == plan.chimera and result.heading == plan.heading

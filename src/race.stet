@@ -1,7 +1,7 @@
 // A chase from its start: every step that was taken, and how things stand now.
 import ./chase { Chase, Refusal, Trick }
 import ./grid { Direction }
-import ./search { is_quickest, quickest_catch }
+import ./search { comes_of, is_quickest, quickest_catch }
 import ./vote { Ballot }
 
 pub data Step {
@@ -27,6 +27,9 @@ spec fn Step.is_faithful(self) -> Bool {
 pub type Race { pub readonly steps: List<Step> = [], pub readonly now: Chase }
   // The record is true: each step has the votes that were cast, and what came of them.
   claim every step in @steps { step.is_faithful() }
+
+  // Each step is one that the search tries.
+  claim every step in @steps { comes_of(step.before, step.after) }
 
   // Each step knows the quickest catch from just before it and its trick, and from just after it.
   claim every step in @steps {

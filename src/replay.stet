@@ -1,6 +1,9 @@
 // Going back over a race, and picking out its wrong turns.
+part proofs/replay
+
+import ./chase { Chase }
 import ./race { Race, Step }
-import ./search { can_catch, is_quickest }
+import ./search { can_catch, is_quickest, leads_to }
 
 // Why a step counts as a wrong turn: it put off the quickest catch by so many steps, or for good.
 pub type Mishap = delay(Int) | lost
@@ -35,6 +38,40 @@ pub proof fn blames_what_mattered(race: Race, index: Size) {
 
   prove if step.quickest_before is some(fewest) { can_catch(before, fewest) }
   prove if step.quickest_after is some(fewest) { can_catch(step.after, fewest) }
+}
+
+pub spec fn cost_of(step: Step) -> Int {
+  if mishap(step) is some(:delay(cost)) { cost } else { 0 }
+}
+
+pub proof fn wrong_turns_account_for_a_win(race: Race, par: Size) {
+  require is_quickest(race.start(), par) and race.now.ending() == :caught
+
+  claim race.steps.sum(step => cost_of(step)) == race.steps.size - par
+  claim every step in race.steps { mishap(step) != :lost }
+  claim if race.steps.size == par {
+    every step in race.steps { mishap(step) is none }
+  }
+
+  story_so_far(race, par, race.steps.size)
+  ends_as_it_stands(race, par)
+}
+
+// Exactly one vote lost it, and that's its last wrong turn.
+pub proof fn one_vote_loses_a_race(race: Race, par: Size) {
+  require is_quickest(race.start(), par) and race.now.ending() == :sunset
+
+  claim any index in 0..race.steps.size { is_only_loss(race.steps, index) }
+
+  story_so_far(race, par, race.steps.size)
+  ends_as_it_stands(race, par)
+}
+
+pub spec fn is_only_loss(steps: [Step], index: Int) -> Bool {
+  0 <= index < steps.size
+    and mishap(steps[index]) == :lost
+    and (every earlier in 0..index { mishap(steps[earlier]) != :lost })
+    and every later in index + 1..steps.size { mishap(steps[later]) is none }
 }
 
 pub type Replay {
