@@ -53,9 +53,9 @@ const keys = [
 type KeyIndex = Int where 0 <= it < keys.size
 
 // Plays from the first garden, and returns what the terminal shows just before the game quits.
-fn screen_after(presses: [KeyIndex], gap: Duration) -> Text {
+fn screen_after(presses: [Str], gap: Duration) -> Text {
   Stdin.after(1s, "\r")
-  for index, press in presses { Stdin.after(2s + gap * index, keys[press]) }
+  for index, press in presses { Stdin.after(2s + gap * index, press) }
   Stdin.after(1m, "q")
   expect main() == 0
 
@@ -70,7 +70,15 @@ test "keys that arrive together do what they do one at a time" (presses: [KeyInd
   run_as_written()
 
   // Six keys at this pace are over before a replay's first beat.
-  one_at_a_time = screen_after(presses, 100ms)
+  typed = presses.map(press => keys[press])
+  one_at_a_time = screen_after(typed, 100ms)
   expect one_at_a_time.contains("q quit")
-  expect screen_after(presses, 1ms) == one_at_a_time
+  expect screen_after(typed, 1ms) == one_at_a_time
+}
+
+test "Alt and a letter, or one Esc too many, doesn't throw the race away" {
+  run_as_written()
+  before = screen_after(["jj"], 100ms)
+  expect screen_after(["jj", "\x1bb", "\r"], 100ms) == before
+  expect screen_after(["jjp", "\x1b", "\x1b", "\r"], 100ms) == before
 }

@@ -28,7 +28,7 @@ fn render(edit session: ui.Session, edit app: App) -> Text {
 // Returns the text on the screen after these keys are typed.
 fn type_keys(edit app: App, keys: Str, size: (Int, Int) = (80, 24)) -> Text {
   var session = ui.Session.new(size)
-  session.send_keys(keys)
+  session.send_keys(keys, uses_alt: false)
   render(edit session, edit app)
 }
 
@@ -332,6 +332,56 @@ test "the title page opens any garden, and Esc returns to it" {
   expect screen_after(App.new(), "").contains("> 1. The Kitchen Garden")
   expect screen_after(App.new(), "k\r").contains(each("8. The King's Labyrinth", "G L S"))
   expect screen_after(App.new(), "j\r{escape}").contains("> 2. The Rose Walk")
+}
+
+// The numbers of the gardens whose lines say "waiting".
+fn waiting_on(screen: Str) -> List<Int> {
+  expect screen.contains("choose a garden")
+  var numbers = List<Int>()
+  for index, level in levels.all {
+    if screen.lines().any(line => line.contains(level.name) and line.contains("waiting")) {
+      numbers.push(index + 1)
+    }
+  }
+
+  numbers
+}
+
+test "a race waits behind the list and the rules, with its trick and its replay" {
+  var app = garden_after(5, "l l r")
+  before = type_keys(edit app, "")
+  expect before.contains(each("Sunset in 18 steps", "Lion roars"))
+  expect waiting_on(type_keys(edit app, "{escape}b")) == [5]
+  expect waiting_on(type_keys(edit app, down)) == [5]
+  expect type_keys(edit app, "{up}?{escape}\r") == before
+  expect type_keys(edit app, "p").contains("Replay 1 of 2.")
+}
+
+test "starting another garden drops the race that was waiting" {
+  var app = garden_after(1, "j j")
+  expect type_keys(edit app, "{escape}{down}\r") == screen_after(garden_after(2, ""), "")
+  expect waiting_on(type_keys(edit app, escape)) == []
+  expect type_keys(edit app, "{up}\r") == screen_after(first_garden(), "")
+}
+
+test "a race waits even after sunset, and Enter there starts afresh" {
+  var app = garden_after(5, wasted_block)
+  expect waiting_on(type_keys(edit app, escape)) == [5]
+  expect type_keys(edit app, "\r").contains(each("The sun has set", "with 1 wrong turn."))
+  expect type_keys(edit app, "\r") == screen_after(garden_after(5, ""), "")
+}
+
+test "a race doesn't wait after a catch, or with no vote on record" {
+  var app = garden_after(4, each(slow_win, "r", "lp\r", "ln"))
+  expect waiting_on(type_keys(edit app, escape)) == []
+  expect type_keys(edit app, "\r") == screen_after(garden_after(4, ""), "")
+}
+
+test "the list shows a garden's best, whether or not a race waits there" {
+  var app = garden_after(4, slow_win)
+  expect type_keys(edit app, escape).contains("Terrace      14  16\n")
+  expect type_keys(edit app, "\rl{escape}").contains("Terrace      14  16   waiting\n")
+  expect screen_after(garden_after(1, first_win), "nj{escape}").contains("10  10 * waiting\n")
 }
 
 test "the title page keeps each garden's quickest catch" {
