@@ -488,6 +488,31 @@ test "only a catch changes a best, and the race waits behind the other screens" 
   }
 }
 
+test "leaving a race for the list and coming back changes nothing in it" (
+  level: LevelIndex,
+  presses: [(Press, Press); 12],
+) {
+  var app = App.new()
+  app.enter(level)
+  for (press, stray) in presses {
+    screen = type_keys(edit app, press.key)
+    if app.screen is not :race or app.is_reading_rules { continue }
+
+    (race, number) = (app.race, app.level + 1)
+    if race.steps.is_empty() or race.now.ending() == :caught {
+      expect waiting_on(screen_after(app, escape)) == []
+      continue
+    }
+
+    // Any key but Enter can be pressed at the list. Then the player finds the garden again.
+    var list = type_keys(edit app, "{escape}{if stray == :enter { "" } else { stray.key }}")
+    if app.is_reading_rules { list = type_keys(edit app, escape) }
+    expect waiting_on(list) == [number]
+    while not list.contains("> {number}.") { list = type_keys(edit app, down) }
+    expect type_keys(edit app, "\r") == screen and app.race == race
+  }
+}
+
 test "no key but Enter changes the race from the replay" {
   var app = app_in(crossing)
   _ = type_keys(edit app, "lp")
