@@ -15,6 +15,7 @@ None.
 7. Every garden can be won before sunset.
 8. A race won at par has no wrong turn, and in a slower win their costs add up to the steps over par.
 9. A race that ends at sunset has exactly one vote that lost it, and that's its last wrong turn.
+10. Leaving a race for the list and coming back changes nothing in it.
 
 ## Other rules
 - A head looks only along the four straight lines from the chimera, even behind it, and sees past
@@ -46,5 +47,8 @@ None.
   moment, and forgets the later steps.
 - Every garden is open from the start. Best catches last until you quit, and nothing is saved.
 - While the terminal is smaller than 80 by 24, the game waits and only quitting works.
-- Esc and a key right behind it count as two keys. Most terminals send Alt and a letter that same
-  way, so that acts as Esc and then the letter.
+- A race that's left for the list waits if it has a vote on record and no catch, even after sunset.
+  Enter on its garden returns to it with its trick, its replay and any refusal on the screen. Any
+  other race starts afresh, even one with a trick ready, and so do `n` and Enter after sunset.
+- Only one race waits, and only until you quit. Starting another garden drops it, but moving through
+  the list or reading the rules doesn't.

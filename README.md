@@ -22,9 +22,16 @@ It needs a UTF-8 terminal of at least 80 columns by 24 rows.
 | Space | | Play or stop |
 | Enter | Go on after a catch, or try again after sunset | Play on from just before this vote |
 | `n` | Start the garden again | |
-| Esc | Give up, and choose a garden | Go back |
+| Esc | Show the list of gardens | Go back |
 
 `?` shows the rules, and `q` quits.
+
+A race that you leave with a vote cast and no catch is marked "waiting" in the list, and Enter on
+its garden returns to it. It waits until you start another garden or quit.
+
+Alt and a letter can't be told from Esc and that letter, so the game reads them as those two keys.
+In a garden that shows the list, where your race waits. But the letter still counts: Alt-q quits,
+and in the replay or on the rules page Alt-n starts the garden again.
 
 ## What's proved
 These hold in any garden of 11 by 7 spots, and not just the eight in the game.
@@ -55,6 +62,9 @@ These hold in any garden of 11 by 7 spots, and not just the eight in the game.
 - **The wrong turns add up,** in any garden that can be won. A win's costs come to its steps over
   the quickest win, which itself has no wrong turn. A race that ends at sunset has exactly one vote
   that lost it, and no wrong turn after that.
+- **A race waits** exactly when it has a vote on record and no catch. Showing the list, moving
+  through it and opening that garden again change nothing in the race. Opening any other garden
+  starts afresh.
 - **A best** is set by a vote only if the tail is caught, and a slower catch never replaces it.
   Choosing a garden or a trick, opening the replay and going back to a step leave the bests alone.
 - Working out a step, or the quickest catch, always ends, and never panics.
@@ -67,8 +77,8 @@ are about calls that return, so they don't rule out a panic.
   tests search every way to play.
 - Reading a garden from its drawing, and which reason a refused trick is given.
 - What each key does, even when several arrive together, and that the game waits in a small
-  terminal. That includes moving through the list of gardens, the replay's timer and its stepping,
-  and that the race stands still behind the other screens.
+  terminal. That includes which garden the list points at, the replay's timer and its stepping, and
+  that the race stands still behind the other screens and looks the same on coming back to it.
 - All the drawing and wording. In random games, the arrows shown are the votes that are cast, every
   forecast comes true, and the replay shows each vote as the player saw it, and marks and counts the
   wrong turns. The replay's account of who won is tried on all 64 ballots, and the shapes on all

@@ -11,9 +11,10 @@ pub type Screen = title | race | replay(Replay)
 pub data App {
   screen: Screen = :title,
   is_reading_rules: Bool = false,  // They cover the screen, which waits.
-  level: LevelIndex,
-  race: Race,
-  refusal: Refusal? = none,                            // why the last key did nothing
+  selected: LevelIndex = 0,  // the garden that the title page's list points at
+  level: LevelIndex,  // the garden that the race is in
+  race: Race,  // It's kept behind the title page, until another starts.
+  refusal: Refusal? = none,  // why the last key did nothing
   best: [Size?; levels.count] = [none; levels.count],  // the quickest catch in each garden
 }
 
@@ -21,9 +22,35 @@ pub fn App.new() -> App { App { level: 0, race: Race(levels.starts[0]) } }
 
 // Moves up or down the title page's list of gardens, which wraps around.
 pub fn App.browse(edit self, by: Int) {
-  claim @best == old @best
+  claim self == App { ..old self, selected: @selected }
 
-  @level = (@level + by).floor_mod(levels.count)
+  @selected = (@selected + by).floor_mod(levels.count)
+}
+
+pub fn App.show_list(edit self) {
+  claim self == App { ..old self, screen: :title, selected: old @level }
+
+  @screen = :title
+  @selected = @level
+}
+
+// Whether the list offers to go back to a race in this garden.
+pub fn App.is_waiting(self, level: LevelIndex) -> Bool {
+  claim result == (level == @level and @race.steps.size > 0 and @race.now.chimera != @race.now.tail)
+
+  level == @level and not @race.steps.is_empty() and @race.now.ending() != :caught
+}
+
+// Returns to the race that waits in the selected garden, or else starts one there.
+pub fn App.open_selected(edit self) {
+  claim @best == old @best
+  claim if (old self).is_waiting(old @selected) {
+    self == App { ..old self, screen: :race }
+  } else {
+    @is_starting(old @selected)
+  }
+
+  if @is_waiting(@selected) { @screen = :race } else { @enter(@selected) }
 }
 
 pub spec fn App.is_starting(self, level: Int) -> Bool {
@@ -58,7 +85,7 @@ pub fn App.move_on(edit self) {
     some(:caught) => if LevelIndex.of(@level + 1) is some(next) {
       @enter(next)
     } else {
-      @screen = :title
+      @show_list()
     }
     some(:sunset) => @enter(@level)
     none => {}

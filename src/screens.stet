@@ -49,13 +49,14 @@ fn draw_garden_list(edit frame: Frame, app: App, left: Int, top: Int) {
       none => "-"
     }
 
-    (pointer, style) = if index == app.level {
+    (pointer, style) = if index == app.selected {
       (">", bold(gold))
     } else {
       (" ", ink(palette.cream))
     }
 
-    line = "{pointer} {index + 1}. {level.name.pad_end(23)} {level.par}  {best}"
+    status: Text = if app.is_waiting(index) { "{best.pad_end(4)} waiting" } else { best }
+    line = "{pointer} {index + 1}. {level.name.pad_end(23)} {level.par}  {status}"
     frame.put(left, top + 1 + index, line, style)
   }
 
@@ -79,9 +80,9 @@ fn title(app: App) -> Frame {
   }
 
   draw_lines(edit frame, 3, 10, pages.body.join("\n"), ink(gold))
-  frame.put(31, 13, `/\/\§`, bold(gold))
+  frame.put(29, 16, `/\/\§`, bold(gold))
   draw_lines(edit frame, 3, 17, pages.story, ink(palette.faint))
-  draw_garden_list(edit frame, app, 39, 7)
+  draw_garden_list(edit frame, app, 35, 7)
   draw_keys(edit frame, [
     ("↑↓", "choose a garden"),
     ("Enter", "play"),

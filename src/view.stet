@@ -27,7 +27,7 @@ fn pressed_direction() -> Direction? {
 
 fn handle_title_keys(edit app: App) {
   if pressed_direction() is some(direction) { app.browse(direction.dy) }
-  if ui.is_pressed(:enter) { app.enter(app.level) }
+  if ui.is_pressed(:enter) { app.open_selected() }
 }
 
 fn handle_race_keys(edit app: App) {
@@ -38,7 +38,7 @@ fn handle_race_keys(edit app: App) {
   if ui.is_pressed(:char('n')) { app.enter(app.level) }
   if ui.is_pressed(:enter) { app.move_on() }
   if ui.is_pressed(:char('p')) { app.watch_replay() }
-  if ui.is_pressed(:escape) { app.screen = :title }
+  if ui.is_pressed(:escape) { app.show_list() }
 }
 
 fn handle_replay_keys(edit film: Replay) {
