@@ -74,11 +74,13 @@ are about calls that return, so they don't rule out a panic.
 
 ## What's only tested
 - Every garden can be won, its par is the quickest win, and all but the first need a trick. The
-  tests search every way to play.
+  tests search every way to play. So it's also only tested that par is the quickest win from which
+  the wrong turns' costs are counted.
 - Reading a garden from its drawing, and which reason a refused trick is given.
 - What each key does, even when several arrive together, and that the game waits in a small
   terminal. That includes which garden the list points at, the replay's timer and its stepping, and
   that the race stands still behind the other screens and looks the same on coming back to it.
+- That the first vote in garden 7, which has the most to search, takes under half a second.
 - All the drawing and wording. In random games, the arrows shown are the votes that are cast, every
   forecast comes true, and the replay shows each vote as the player saw it, and marks and counts the
   wrong turns. The replay's account of who won is tried on all 64 ballots, and the shapes on all

@@ -1,6 +1,7 @@
 // Types into the built program, PROGRAM, on a terminal of its own, and checks what it draws.
 //
-// Keep this to starting, one garden and quitting. Test whole screens with a ui.Session.
+// Keep this to starting, one garden, the slowest keys and quitting. Test whole screens with a
+// ui.Session.
 import exec
 import net
 import settings
@@ -13,6 +14,22 @@ fn wait_for(terminal: net.Conn, edit screen: tui.Pane, text: Str) {
     output = tasks.limit_waits(10s, () => terminal.next()) catch _ { none }
     _ = screen.push(output else panic("it didn't show {text}, but {screen.frame(0).text()}"))
   }
+}
+
+// Garden 7 has ten times the positions of any other, and its first vote has to search the most.
+// This takes the best of three tries, so that a busy machine isn't blamed on the program.
+fn time_first_vote(terminal: net.Conn, edit screen: tui.Pane, vote: Str, verdict: Str) {
+  var fastest = 1h
+  for _ in 0..3 {
+    began = Clock.monotonic()
+    terminal.add("{vote}p".bytes)
+    wait_for(terminal, edit screen, "Replay 1 of 1.{verdict}")
+    fastest = min(fastest, Clock.monotonic() - began)
+    terminal.add("pn".bytes)
+    wait_for(terminal, edit screen, "new try")
+  }
+
+  if fastest >= 500ms { panic("{vote} and its replay took {fastest}") }
 }
 
 fn main() {
@@ -34,6 +51,10 @@ fn main() {
   wait_for(terminal, edit screen, "Caught it!")
   terminal.add("p".bytes)
   wait_for(terminal, edit screen, "[→]")  // The replay has reached its third step by itself.
+  terminal.add("p\x1bkk\r".bytes)
+  wait_for(terminal, edit screen, "Sunset in 20 steps")
+  time_first_vote(terminal, edit screen, "l", "\n")
+  time_first_vote(terminal, edit screen, "sl", " Wrong turn: it cost 4 steps.")
   terminal.add("q".bytes)
 
   // Read to the end, since it can't end while the terminal's buffer is full.
