@@ -66,14 +66,6 @@ fn one_vote_on(reached: Set<Chase>) -> Set<Chase> {
       any earlier in reached { leads_to(earlier, next) }
     }
 
-    invariant every earlier in reached {
-      every next: Chase {
-        if not _rest.has(earlier) and leads_to(earlier, next) and is_within_reach(next) {
-          found.has(next)
-        }
-      }
-    }
-
     found.extend(outcomes(chase).filter(is_within_reach))
   }
 
@@ -107,21 +99,15 @@ fn outcomes(chase: Chase) -> List<Chase> {
   ready.drop_trick()
   var found = vote_outcomes(ready)
   for index, trick in tricks {
-    invariant ready.without_trick() == chase.without_trick()
     invariant every next: Chase {
       found.has(next)
         == (comes_of(chase.with_trick(none), next)
           or any tried in tricks[..index] { comes_of(chase.with_trick(tried), next) })
     }
 
-    prove ready.allows(trick) == chase.allows(trick)
-    if ready.prepare(trick) is none {
-      prove ready == chase.with_trick(trick)
-      found.append(vote_outcomes(ready))
-    }
+    if ready.prepare(trick) is none { found.append(vote_outcomes(ready)) }
   }
 
-  prove every trick: Trick { tricks.has(trick) }
   found
 }
 

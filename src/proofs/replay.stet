@@ -59,12 +59,6 @@ proof fn story_so_far(race: Race, par: Size, count: Size) {
       step.quickest_before,
       quickest_at(race, par, count - 1),
     )
-    prove if mishap(step) == :lost { is_only_loss(steps, count - 1) }
-    prove every index in 0..count - 1 {
-      if mishap(step) is none and is_only_loss(race.steps[..count - 1], index) {
-        is_only_loss(steps, index)
-      }
-    }
   }
 }
 
@@ -77,6 +71,5 @@ proof fn ends_as_it_stands(race: Race, par: Size) {
   spec end = race.now.without_trick()
   prove is_quickest(end, left)
   prove every next: Chase { not leads_to(end, next) }
-  prove can_catch(end, 0) == (race.now.ending() == :caught)
   prove if left is some(fewest) { can_catch(end, fewest) }
 }

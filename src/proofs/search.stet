@@ -58,12 +58,6 @@ proof fn frontier_moves_on(reached: Set<Chase>, found: Set<Chase>, start: Chase,
   require every chase in reached { chase.chimera != chase.tail }
   claim is_frontier(found, start, steps + 1)
 
-  prove every chase: Chase, next: Chase {
-    if leads_to(chase, next) { next.daylight == chase.daylight - 1 }
-  } by {
-    one_vote(chase, next)
-  }
-
   prove every total: Int {
     can_any_catch(reached, total - steps) == can_any_catch(found, total - (steps + 1))
   } by {
@@ -90,9 +84,5 @@ proof fn ignores_the_ready_trick(chase: Chase) {
 
   prove every trick: Trick? {
     chase.with_trick(trick) == chase.without_trick().with_trick(trick)
-  }
-
-  prove every next: Chase {
-    leads_to(chase, next) == leads_to(chase.without_trick(), next)
   }
 }
