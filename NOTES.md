@@ -40,7 +40,7 @@ None.
 - A vote is judged with its trick, by the quickest catch that any play could reach before sunset:
   from just before it with no trick ready, and from just after it, both counted from the start of
   the race. It's a wrong turn if the catch is now later ("it cost 2 steps") or is no longer possible
-  ("it lost the race"). Nothing else is one, so no vote is after the race is lost.
+  ("it lost the race"). Nothing else is, including any vote after the race is lost.
 - During a race, only the replay tells of wrong turns.
 - Starting the program and every key take under half a second, in every garden.
 - The replay stops at each wrong turn. Playing on from it gives back the daylight and tricks of that

@@ -74,8 +74,8 @@ are about calls that return, so they don't rule out a panic.
 
 ## What's only tested
 - Every garden can be won, its par is the quickest win, and all but the first need a trick. The
-  tests search every way to play. So it's also only tested that par is the quickest win from which
-  the wrong turns' costs are counted.
+  tests search every way to play. So the proofs count a win's costs from the quickest win, and only
+  the tests say that this is par.
 - Reading a garden from its drawing, and which reason a refused trick is given.
 - What each key does, even when several arrive together, and that the game waits in a small
   terminal. That includes which garden the list points at, the replay's timer and its stepping, and
