@@ -16,6 +16,10 @@ None.
 8. A race won at par has no wrong turn, and in a slower win their costs add up to the steps over par.
 9. A race that ends at sunset has exactly one vote that lost it, and that's its last wrong turn.
 10. Leaving a race for the list and coming back changes nothing in it.
+11. Following every hint catches the tail on exactly the step that the first one named, and I'm told
+    that no catch is left only when that's true.
+12. Asking and going back always leave me just the daylight and tricks that the votes on record would.
+13. A helped catch never sets or changes my unhelped best.
 
 ## Other rules
 - A head looks only along the four straight lines from the chimera, even behind it, and sees past
@@ -41,14 +45,35 @@ None.
   from just before it with no trick ready, and from just after it, both counted from the start of
   the race. It's a wrong turn if the catch is now later ("it cost 2 steps") or is no longer possible
   ("it lost the race"). Nothing else is, including any vote after the race is lost.
-- During a race, only the replay tells of wrong turns.
+- During a race, only the replay tells of wrong turns, unless I ask with `a` once it's lost.
 - Starting the program and every key take under half a second, in every garden.
 - The replay stops at each wrong turn. Playing on from it gives back the daylight and tricks of that
   moment, and forgets the later steps.
 - Every garden is open from the start. Best catches last until you quit, and nothing is saved.
 - While the terminal is smaller than 80 by 24, the game waits and only quitting works.
 - A race that's left for the list waits if it has a vote on record and no catch, even after sunset.
-  Enter on its garden returns to it with its trick, its replay and any refusal on the screen. Any
-  other race starts afresh, even one with a trick ready, and so do `n` and Enter after sunset.
+  Enter on its garden returns to it with its trick, its replay and any message on the screen. Any
+  other race starts afresh and unhelped, even one with a trick ready or a hint shown, and so do `n`
+  and Enter after sunset.
 - Only one race waits, and only until you quit. Starting another garden drops it, but moving through
   the list or reading the rules doesn't.
+- While a catch is possible, `a` names a trick and vote that begin the quickest one, and its step,
+  counted from the race's start. It readies that trick in place of mine, or drops mine if it names
+  none. It casts no vote and spends nothing.
+- The vote that's named is the way that the body will then face. Ties go to no trick, then blocking
+  Goat, then Serpent, then roaring ↑, →, ↓, ←, and with that trick to voting ↑, →, ↓, ←.
+- In a lost race, even after sunset, `a` leaves my trick alone and names the vote that lost it.
+  While that's shown, `a` goes back to just before that vote, with no trick ready and no hint yet.
+- Either message clears a refusal, and stays until I vote, press a trick's key (even one that's
+  refused), go back or start afresh. An arrow after sunset casts no vote, so the message stays.
+  While a hint is shown, or on the catch screen, `a` does nothing.
+- On a wrong turn in the replay, `a` pauses and adds what a hint would have advised just before it.
+  The line goes when I leave that step or the replay, so it outlasts the rules page and a key that
+  moves nowhere. On other steps, `a` does nothing.
+- In a garden, `u` does what Enter on the replay's last step does, even after sunset or a catch. With
+  no vote on record, it does nothing. It isn't help, and never removes a best.
+- A race is helped once `a` has shown anything, in the garden or the replay, until it starts afresh.
+  Help after a catch doesn't change how that catch is shown or counted, but the next one is helped.
+- Each garden keeps its quickest unhelped and helped catches apart. The list adds the helped one in
+  brackets if it's quicker or the only one, and then says "( ) with help". Only an unhelped par earns
+  the star, but either kind counts toward "All caught!"
