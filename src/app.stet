@@ -111,6 +111,21 @@ pub fn App.take_over(edit self) {
   @refusal = none
 }
 
+// Forgets the last vote, as playing on from the replay's last step does.
+pub fn App.take_back(edit self) {
+  claim self == App { ..old self, race: @race, refusal: @refusal }
+  claim if (old @race).steps.last() is some(last) {
+    @race.now == last.before.without_trick() and @race.steps + [last] == (old @race).steps
+  } else {
+    self == old self
+  }
+
+  if @race.steps.is_empty() { return }
+
+  @race.rewind(@race.steps.size - 1)
+  @refusal = none
+}
+
 pub fn App.vote(edit self, direction: Direction) {
   claim @level == old @level
 

@@ -9,7 +9,7 @@ import ./race { Step }
 import ./vote { Head }
 import ./words
 
-const left = board.columns + 2
+pub const left = board.columns + 2
 const text_left = left + 7
 const top = board.top + 1
 const rows_per_head = 4

@@ -27,12 +27,12 @@ pub fn blank(size: (Int, Int)) -> Frame {
   frame
 }
 
-fn draw_keys(edit frame: Frame, keys: [(Str, Str)]) {
-  var column = 1
+fn draw_keys(edit frame: Frame, keys: [(Str, Str)], left: Int = 1, row: Int = rows - 1) {
+  var column = left
   for (key, action) in keys {
-    frame.put(column, rows - 1, key, bold(palette.cream))
+    frame.put(column, row, key, bold(palette.cream))
     column += key.char_count() + 1
-    frame.put(column, rows - 1, action, ink(palette.faint))
+    frame.put(column, row, action, ink(palette.faint))
     column += action.char_count() + 2
   }
 }
@@ -133,12 +133,12 @@ fn play(app: App) -> Frame {
     ("←↑↓→", "vote"),
     ("g/s", "block"),
     ("r", "roar"),
+    ("u", "undo"),
     ("p", "replay"),
     ("n", "new try"),
-    ("Esc", "menu"),
-    ("?", "rules"),
     ("q", "quit"),
   ])
+  draw_keys(edit frame, [("Esc", "menu"), ("?", "rules")], panel.left, rows - 2)
   frame
 }
 
@@ -168,6 +168,7 @@ fn outcome(app: App, ending: Ending) -> Frame {
   onward = if ending == :caught { "go on" } else { "try again" }
   draw_keys(edit frame, [
     ("Enter", onward),
+    ("u", "undo"),
     ("p", "replay"),
     ("n", "new try"),
     ("Esc", "menu"),

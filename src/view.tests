@@ -328,6 +328,24 @@ test "Enter in the replay goes back to that vote, with its daylight and tricks" 
   expect screen_after(app_in(crossing, 2), "hrlpl\r") == screen_after(app_in(crossing, 2), "h")
 }
 
+test "u does what Enter on the replay's last step does, even after sunset or a catch" {
+  (number, keys) = each((5, "l l rrj"), (5, "l l r"), (1, "j g"), (5, wasted_block), (4, slow_win))
+  app = garden_after(number, keys)
+  expect screen_after(app, "").contains("u undo")
+  expect screen_after(app, "u") == screen_after(app, "p{"l".repeat(20)}\r")
+}
+
+test "with no vote on record, u leaves even a trick or a refusal alone" {
+  app = garden_after(each(1, 2), "g")
+  expect screen_after(app, "u") == screen_after(app, "")
+}
+
+test "taking back a catch leaves its best, and the race can wait again" {
+  var app = garden_after(1, first_win)
+  expect type_keys(edit app, "u").contains(each("Sunset in 5 steps", "g/s block"))
+  expect type_keys(edit app, escape).contains("10  10 * waiting\n")
+}
+
 test "the title page opens any garden, and Esc returns to it" {
   expect screen_after(App.new(), "").contains("> 1. The Kitchen Garden")
   expect screen_after(App.new(), "k\r").contains(each("8. The King's Labyrinth", "G L S"))
@@ -437,6 +455,7 @@ table Press | key: Str {
   goat      | "g"
   serpent   | "s"
   roar      | "r"
+  undo      | "u"
   replay    | "p"
   play      | " "
   enter     | "\r"
