@@ -4,6 +4,7 @@ import ./chase { Allowance, Chase, Trick }
 import ./garden { Plan, Tile }
 import ./grid { Direction }
 import ./neighbors { Neighbor }
+import ./search { Move }
 
 pub fn chase_in(drawing: Str, trick: Trick? = none) -> Chase {
   var chase = Chase(Plan(drawing), 9, Allowance { blocks: 1, roars: 1 })
@@ -49,6 +50,32 @@ pub fn fewest_steps(start: Chase) -> Int? {
   }
 
   none
+}
+
+// Solves the chase after every move, in the order that hints prefer, and takes the first of the
+// quickest.
+pub fn fair_move(chase: Chase) -> Move? {
+  if chase.ending() is not none { return none }
+
+  ways = [Direction.north, :east, :south, :west]
+  var tricks: List<Trick?> = [none, :block(:goat), :block(:serpent)]
+  for way in ways { tricks.push(:roar(way)) }
+
+  var best: Move? = none, fewest = Int.max_value()
+  for trick in tricks {
+    var ready = chase
+    ready.drop_trick()
+    if trick is some(tried) and ready.prepare(tried) is not none { continue }
+
+    for vote in ways {
+      next = ready.after(vote)
+      if next.heading == vote and fewest_steps(next) is some(steps) and steps < fewest {
+        (best, fewest) = (Move { trick, vote }, steps)
+      }
+    }
+  }
+
+  best
 }
 
 // This doesn't call `words.arrow`, so that the tests check it.

@@ -140,3 +140,66 @@ fn vote_outcomes(ready: Chase) -> List<Chase> {
 
   found
 }
+
+// A vote, and any trick that goes with it.
+pub data Move { trick: Trick?, vote: Direction }
+
+// Whether the move is allowed, leaves the body facing the way of its vote, and begins a catch that
+// takes this many votes or fewer.
+pub spec fn begins_catch(chase: Chase, move: Move, steps: Int) -> Bool {
+  ready = chase.with_trick(move.trick)
+  ready.trick == move.trick
+    and ready.ending() is none
+    and ready.after(move.vote).heading == move.vote
+    and can_catch(ready.after(move.vote), steps - 1)
+}
+
+// The order that settles ties. This doesn't use `tricks`, so that the claims check it.
+spec fn Move.rank(self) -> Int {
+  Int(@vote)
+    + 4 * match @trick {
+      none => 0
+      some(:block(:goat)) => 1
+      some(:block(:serpent)) => 2
+      some(:roar(aim)) => 3 + Int(aim)
+    }
+}
+
+pub spec fn is_best_move(chase: Chase, move: Move, steps: Int) -> Bool {
+  begins_catch(chase, move, steps) and every other: Move {
+    if begins_catch(chase, other, steps) { move.rank() <= other.rank() }
+  }
+}
+
+// Returns the first move that begins a catch in this many votes or fewer, whatever trick is ready.
+pub fn best_move(chase: Chase, steps: Size) -> Move? {
+  claim if result is some(move) { is_best_move(chase.without_trick(), move, steps) }
+  claim if chase.ending() is none and can_catch(chase.without_trick(), steps) { result is not none }
+
+  if chase.ending() is not none { return none }
+
+  var ready = chase
+  ready.drop_trick()
+  if best_vote(ready, steps) is some(vote) { return Move { trick: none, vote } }
+
+  for trick in tricks {
+    if ready.prepare(trick) is none and best_vote(ready, steps) is some(vote) {
+      return Move { trick, vote }
+    }
+  }
+
+  none
+}
+
+fn best_vote(ready: Chase, steps: Size) -> Direction? {
+  proved require ready.ending() is none
+
+  for way in Direction.all {
+    next = ready.after(way)
+    if next.heading == way and quickest_catch(next) is some(fewest) and fewest < steps {
+      return way
+    }
+  }
+
+  none
+}

@@ -1,5 +1,5 @@
 import ./garden { Plan }
-import ./helpers { SmallGarden, chase_in, fewest_steps }
+import ./helpers { SmallGarden, chase_in, fair_move, fewest_steps }
 import ./levels
 
 test "the quickest catch from the start of each garden is its par" {
@@ -28,5 +28,24 @@ test "at every moment of a race, it agrees with a search that leaves nothing out
 
     chase = chase.after(lion)
     expect quickest_catch(chase) == fewest_steps(chase)
+  }
+}
+
+test "the best move's vote is the way that the body goes, though any other would do as well" {
+  expect best_move(chase_in(">.T"), 2) == Move { trick: none, vote: :east }
+  expect best_move(chase_in(">.T"), 1) is none
+}
+
+test "at every moment of a race, the best move is the first of the quickest" (
+  garden: SmallGarden,
+  moves: [Move; 8],
+) {
+  var chase = garden.start()
+  for move in moves {
+    if move.trick is some(tried) { _ = chase.prepare(tried) }
+    expect best_move(chase, quickest_catch(chase) else chase.daylight) == fair_move(chase)
+    if chase.ending() is not none { break }
+
+    chase = chase.after(move.vote)
   }
 }
