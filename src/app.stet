@@ -126,6 +126,13 @@ pub fn App.take_back(edit self) {
   @refusal = none
 }
 
+pub fn App.ask(edit self) {
+  claim self == App { ..old self, race: @race, refusal: none }
+
+  @refusal = none
+  @race.ask()
+}
+
 pub fn App.vote(edit self, direction: Direction) {
   claim @level == old @level
 
@@ -195,7 +202,7 @@ pub fn App.aim_roar(edit self) {
   match Direction.all[first..].first_where(direction => now.refusal(:roar(direction)) is none) {
     some(direction) => @choose_trick(:roar(direction))
     none if is_aiming => @choose_trick(none)
-    none => @refusal = now.refusal(:roar(:north))  // Every direction has the same reason.
+    none => @choose_trick(:roar(:north))  // It's refused, for the same reason as any other.
   }
 }
 

@@ -47,7 +47,7 @@ test "a q that comes right behind Esc still quits" {
 // Every key that the game uses, but for q.
 const keys = [
   "\x1b[A", "\x1b[B", "\x1b[C", "\x1b[D", "h", "j", "k", "l",
-  "g", "s", "r", "u", "p", "n", "?", " ", "\r", "\x1b",
+  "g", "s", "r", "a", "u", "p", "n", "?", " ", "\r", "\x1b",
 ]
 
 type KeyIndex = Int where 0 <= it < keys.size

@@ -1,7 +1,7 @@
 // A chase from its start: every step that was taken, and how things stand now.
 import ./chase { Chase, Refusal, Trick }
 import ./grid { Direction }
-import ./search { comes_of, is_quickest, quickest_catch }
+import ./search { Move, best_move, comes_of, is_best_move, is_quickest, quickest_catch }
 import ./vote { Ballot }
 
 pub data Step {
@@ -24,7 +24,14 @@ spec fn Step.is_faithful(self) -> Bool {
     and @after == @before.after(@ballot.lion)
 }
 
-pub type Race { pub readonly steps: List<Step> = [], pub readonly now: Chase }
+// What the player is told on asking for help.
+pub type Advice = hint(move: Move, catch_step: Size)  // counted from the start of the race
+
+pub type Race {
+  pub readonly steps: List<Step> = [],
+  pub readonly now: Chase,
+  pub readonly advice: Advice? = none,
+}
   // The record is true: each step has the votes that were cast, and what came of them.
   claim every step in @steps { step.is_faithful() }
 
@@ -49,10 +56,18 @@ pub type Race { pub readonly steps: List<Step> = [], pub readonly now: Chase }
     @steps[index].before.daylight == @now.daylight + @steps.size - index
   }
 
+  // For as long as a hint is shown, it's true and its trick is ready.
+  claim if @advice is some(:hint(move, catch_step)) {
+    catch_step > @steps.size
+      and is_quickest(@now.without_trick(), catch_step - @steps.size)
+      and is_best_move(@now.without_trick(), move, catch_step - @steps.size)
+      and @now.trick == move.trick
+  }
+
 pub spec fn Race.start(self) -> Chase { (@steps.first()?.before else @now).without_trick() }
 
 pub fn Race.new(start: Chase) -> Race {
-  claim result.now == start and result.steps.is_empty()
+  claim result.now == start and result.steps.is_empty() and result.advice is none
 
   Race { now: start }
 }
@@ -60,24 +75,34 @@ pub fn Race.new(start: Chase) -> Race {
 // The steps of daylight that the race began with.
 pub fn Race.day(self) -> Size { @steps.size + @now.daylight }
 
-// Whether this is `earlier` with this trick ready, and nothing else changed.
+// Whether this is `earlier` with this trick ready and no advice, and nothing else changed.
 pub spec fn Race.has_only_chosen(self, trick: Trick?, earlier: Race) -> Bool {
   @now.trick == trick
     and @now.without_trick() == earlier.now.without_trick()
     and @steps == earlier.steps
+    and @advice is none
 }
 
 pub fn Race.prepare(edit self, trick: Trick) -> Refusal? {
   claim (result is none) == (old @now).allows(trick)
   claim @has_only_chosen(if result is none { trick } else { (old @now).trick }, old self)
 
+  @advice = none
   @now.prepare(trick)
 }
 
 pub fn Race.drop_trick(edit self) {
   claim @has_only_chosen(none, old self)
 
+  @advice = none
   @now.drop_trick()
+}
+
+// The fewest votes that can still catch the tail, or none if the race is lost.
+fn Race.quickest(self) -> Size? {
+  claim is_quickest(@now.without_trick(), result)
+
+  if @steps.last() is some(last) { last.quickest_after } else { quickest_catch(@now) }
 }
 
 pub fn Race.vote(edit self, lion: Direction) {
@@ -89,6 +114,7 @@ pub fn Race.vote(edit self, lion: Direction) {
       and @steps.last() is some(step)
       and @steps == old @steps + [step]
       and (step.before, step.ballot, step.after) == (old @now, (old @now).ballot(lion), @now)
+      and @advice is none
   }
 
   if @now.ending() is not none { return }
@@ -99,16 +125,13 @@ pub fn Race.vote(edit self, lion: Direction) {
     before: @now,
     ballot: @now.ballot(lion),
     after,
-    quickest_before: if @steps.last() is some(last) {
-      last.quickest_after
-    } else {
-      quickest_catch(@now)
-    },
+    quickest_before: @quickest(),
     quickest_after: quickest_catch(after),
   }
 
   @steps.push(step)
   @now = after
+  @advice = none
 }
 
 // Goes back to just before a step, and before any trick that came with it.
@@ -117,7 +140,7 @@ pub fn Race.rewind(edit self, index: Size) {
 
   // The garden, the tail, the daylight and the tricks are all as they were at that moment.
   claim @now == (old @steps)[index].before.without_trick()
-  claim @steps == (old @steps)[..index]
+  claim @steps == (old @steps)[..index] and @advice is none
 
   // Each step that's forgotten gives its daylight back, and there's always a vote to hold.
   claim @now.daylight == (old @now).daylight + (old @steps).size - index
@@ -126,4 +149,30 @@ pub fn Race.rewind(edit self, index: Size) {
   @now = @steps[index].before
   @now.drop_trick()
   @steps.truncate(index)
+  @advice = none
+}
+
+// Gives a hint, and readies its trick.
+pub fn Race.ask(edit self) {
+  spec before = (old @now).without_trick()
+
+  // It casts no vote, and spends nothing.
+  claim @steps == old @steps and @now.without_trick() == before
+
+  claim if before.ending() == :caught or old @advice is not none {
+    self == old self
+  } else {
+    (@advice is some(:hint(_, _))) == not is_quickest(before, none)
+  }
+
+  if @now.ending() == :caught or @advice is not none { return }
+  if @quickest() is some(fewest) { @hint(fewest) }
+}
+
+fn Race.hint(edit self, fewest: Size) {
+  proved require is_quickest(@now.without_trick(), fewest) and @now.ending() != :caught
+
+  move = best_move(@now, fewest) else panic("no move begins the quickest catch")
+  if move.trick is some(trick) { _ = @now.prepare(trick) } else { @now.drop_trick() }
+  @advice = :hint(move, @steps.size + fewest)
 }

@@ -17,6 +17,7 @@ pub const rows = 24
 
 const gold = palette.of_head(:lion)
 const report_row = board.top + board.rows
+const advice_row = report_row + 2
 
 pub fn blank(size: (Int, Int)) -> Frame {
   var frame = Frame.new(size)
@@ -114,6 +115,12 @@ fn scene(app: App, chase: Chase) -> Frame {
   frame
 }
 
+fn draw_advice(edit frame: Frame, app: App) {
+  if app.race.advice is some(advice) {
+    frame.put(1, advice_row, words.advise(advice), bold(palette.cream))
+  }
+}
+
 fn play(app: App) -> Frame {
   now = app.race.now
   var frame = scene(app, now)
@@ -128,11 +135,14 @@ fn play(app: App) -> Frame {
     frame.put(1, report_row + 1, "{trick} Now vote.", ink(gold))
   }
 
-  draw_lines(edit frame, 1, report_row + 2, levels.all[app.level].tip, ink(palette.faint))
+  draw_advice(edit frame, app)
+  tip_row = if app.race.advice is none { advice_row } else { advice_row + 1 }
+  draw_lines(edit frame, 1, tip_row, levels.all[app.level].tip, ink(palette.faint))
   draw_keys(edit frame, [
     ("←↑↓→", "vote"),
     ("g/s", "block"),
     ("r", "roar"),
+    ("a", "hint"),
     ("u", "undo"),
     ("p", "replay"),
     ("n", "new try"),

@@ -35,6 +35,7 @@ fn handle_race_keys(edit app: App) {
   if ui.is_pressed(:char('g')) { app.toggle_block(:goat) }
   if ui.is_pressed(:char('s')) { app.toggle_block(:serpent) }
   if ui.is_pressed(:char('r')) { app.aim_roar() }
+  if ui.is_pressed(:char('a')) { app.ask() }
   if ui.is_pressed(:char('u')) { app.take_back() }
   if ui.is_pressed(:char('n')) { app.enter(app.level) }
   if ui.is_pressed(:enter) { app.move_on() }

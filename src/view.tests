@@ -447,6 +447,91 @@ test "a catch shows in the garden and in the replay" {
   expect screen_after(app_in(">.T"), "llpl").contains("All three agreed: →, onto the tail!")
 }
 
+// Asks before every vote, and casts the one that the screen names. Returns the keys of those votes.
+fn follow_hints(edit app: App, catch_step: Int) -> Text {
+  var typed = ""
+  while app.race.now.ending() is none {
+    screen = type_keys(edit app, "a")
+    (_, key) = [("↑", "k"), ("→", "l"), ("↓", "j"), ("←", "h")].first_where(
+      ((arrow, _)) => screen.contains("vote {arrow}. Catch on step {catch_step}.")
+    ) else panic("there's no hint of step {catch_step} in {screen}")
+    _ = type_keys(edit app, key)
+    typed.add(key)
+  }
+
+  expect app.race.now.ending() == :caught and app.race.steps.size == catch_step
+  typed
+}
+
+test "a hint readies its trick and spends nothing, and the hints lead to the catch" {
+  var app = garden_after(2, "")
+  hinted = type_keys(edit app, "a")
+  for text in [
+    "Hint: block Goat and vote →. Catch on step 10.",
+    "Lion blocks Goat's view.",
+    "1 block",
+    "Sunset in 14 steps",
+  ] {
+    expect hinted.contains(text)
+  }
+
+  expect type_keys(edit app, "a") == hinted
+  voted = type_keys(edit app, "l")
+  expect voted.contains("0 blocks") and not voted.contains("Hint")
+  expect type_keys(edit app, "la").contains("Hint: vote ↑. Catch on step 10.")
+  expect follow_hints(edit app, 10) == "kklljjll"
+  expect type_keys(edit app, "").contains("with 0 wrong turns")
+}
+
+test "a hint drops or replaces my trick, waits with the race, and goes when I go back" {
+  var app = garden_after(5, "g")
+  expect type_keys(edit app, "a").contains("Hint: vote →. Catch on step 16.")
+  expect app.race.now.trick is none
+
+  hinted = type_keys(edit app, "lla")
+  expect hinted.contains("Hint: roar ↓ and vote ↓. Catch on step 16.")
+  expect app.race.now.trick == :roar(:south)
+  expect screen_after(garden_after(5, "l l r a"), "") == hinted
+  for keys in ["{escape}\r", "pp", "??"] { expect type_keys(edit app, keys) == hinted }
+
+  voted = type_keys(edit app, "j")
+  expect voted.contains("0 roars") and voted.contains("Sunset in 17 steps")
+  undone = type_keys(edit app, each("u", "au"))
+  expect undone.contains("1 roar") and undone.contains("Sunset in 18 steps")
+  expect not undone.contains("Hint") and app.race.now.trick is none
+  expect type_keys(edit app, "uuu") == screen_after(garden_after(5, ""), "")
+}
+
+test "I may choose otherwise, and the next hint counts from there" {
+  var app = garden_after(7, "")
+  expect type_keys(edit app, "a").contains("Hint: vote →. Catch on step 16.")
+  blocked = type_keys(edit app, "s")
+  expect blocked.contains("Lion blocks Serpent's view.") and not blocked.contains("Hint")
+  expect type_keys(edit app, "la").contains("Hint: vote →. Catch on step 20.")
+  expect type_keys(edit app, "ullljla").contains("Hint: roar ↓ and vote →. Catch on step 16.")
+}
+
+test "a trick's key clears a hint even if it's refused, and a hint clears the refusal" {
+  key = each("g", "s", "r")
+  expect screen_after(first_garden(), "a{key}") == screen_after(first_garden(), key)
+  expect screen_after(first_garden(), "{key}a") == screen_after(first_garden(), "a")
+}
+
+test "a hint hides nothing that's on the screen without it" {
+  level = each(0..levels.count)
+  var app = garden_after(level + 1, "")
+  hinted = type_keys(edit app, "a")
+  expect hinted.contains("Hint: ") and hinted.contains("a hint")
+
+  if app.race.now.trick is some(trick) {
+    _ = app.race.prepare(trick)
+  } else {
+    app.race.drop_trick()
+  }
+
+  for line in type_keys(edit app, "").lines() { expect hinted.contains(line.trim()) }
+}
+
 table Press | key: Str {
   north     | "k"
   east      | "l"
@@ -455,6 +540,7 @@ table Press | key: Str {
   goat      | "g"
   serpent   | "s"
   roar      | "r"
+  ask       | "a"
   undo      | "u"
   replay    | "p"
   play      | " "

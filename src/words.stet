@@ -1,8 +1,9 @@
 // How the game puts directions, heads and votes into words.
 import ./chase { Chase, Refusal }
 import ./grid { Direction }
-import ./race { Step }
+import ./race { Advice, Step }
 import ./replay { Mishap }
+import ./search { Move }
 import ./vote { Head }
 
 pub table arrow(direction: Direction) -> Str {
@@ -54,6 +55,21 @@ pub fn regret(mishap: Mishap) -> Text {
   match mishap {
     :delay(steps) => "it cost {steps.with_noun("step", "steps")}"
     :lost => "it lost the race"
+  }
+}
+
+fn instruction(move: Move) -> Text {
+  vote = "vote {arrow(move.vote)}"
+  match move.trick {
+    some(:block(neighbor)) => "block {name(neighbor.head)} and {vote}"
+    some(:roar(aim)) => "roar {arrow(aim)} and {vote}"
+    none => vote
+  }
+}
+
+pub fn advise(advice: Advice) -> Text {
+  match advice {
+    :hint(move, catch_step) => "Hint: {instruction(move)}. Catch on step {catch_step}."
   }
 }
 
