@@ -16,6 +16,8 @@ pub data Step {
 
 pub fn Step.is_bump(self) -> Bool { @after.chimera == @before.chimera }
 
+fn Step.is_loss(self) -> Bool { @quickest_before is not none and @quickest_after is none }
+
 spec fn Step.is_faithful(self) -> Bool {
   @ballot.goat == @before.intention(:goat).direction
     and @ballot.serpent == @before.intention(:serpent).direction
@@ -25,7 +27,9 @@ spec fn Step.is_faithful(self) -> Bool {
 }
 
 // What the player is told on asking for help.
-pub type Advice = hint(move: Move, catch_step: Size)  // counted from the start of the race
+pub type Advice =
+  | hint(move: Move, catch_step: Size)  // counted from the start of the race
+  | redo(index: Size)                   // of the step that lost the race
 
 pub type Race {
   pub readonly steps: List<Step> = [],
@@ -62,6 +66,14 @@ pub type Race {
       and is_quickest(@now.without_trick(), catch_step - @steps.size)
       and is_best_move(@now.without_trick(), move, catch_step - @steps.size)
       and @now.trick == move.trick
+  }
+
+  // A race is only said to be lost if no catch is left, and the step that's named is what lost it.
+  claim if @advice is some(:redo(index)) {
+    is_quickest(@now.without_trick(), none)
+      and index < @steps.size
+      and @steps[index].quickest_before is not none
+      and @steps[index].quickest_after is none
   }
 
 pub spec fn Race.start(self) -> Chase { (@steps.first()?.before else @now).without_trick() }
@@ -152,21 +164,37 @@ pub fn Race.rewind(edit self, index: Size) {
   @advice = none
 }
 
-// Gives a hint, and readies its trick.
+// Gives a hint, and readies its trick. In a lost race, this names the vote that lost it, or goes
+// back there if that's been named already.
 pub fn Race.ask(edit self) {
   spec before = (old @now).without_trick()
 
-  // It casts no vote, and spends nothing.
-  claim @steps == old @steps and @now.without_trick() == before
-
-  claim if before.ending() == :caught or old @advice is not none {
-    self == old self
+  claim if old @advice is some(:redo(index)) {
+    @now == (old @steps)[index].before.without_trick()
+      and @steps == (old @steps)[..index]
+      and @advice is none
   } else {
+    // It casts no vote, and spends nothing.
+    @steps == old @steps and @now.without_trick() == before
+  }
+
+  claim if before.ending() == :caught or old @advice is some(:hint(_, _)) { self == old self }
+  claim if before.ending() != :caught and old @advice is none {
     (@advice is some(:hint(_, _))) == not is_quickest(before, none)
   }
 
-  if @now.ending() == :caught or @advice is not none { return }
-  if @quickest() is some(fewest) { @hint(fewest) }
+  claim if @advice is some(:redo(_)) { @now == old @now }
+
+  match @advice {
+    some(:hint(_, _)) => {}
+    some(:redo(index)) => @rewind(index)
+    none if @now.ending() == :caught => {}
+    none => if @quickest() is some(fewest) {
+      @hint(fewest)
+    } else if @steps.find_where(step => step.is_loss()) is some(index) {
+      @advice = :redo(index)
+    }
+  }
 }
 
 fn Race.hint(edit self, fewest: Size) {

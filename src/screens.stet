@@ -171,19 +171,18 @@ fn outcome(app: App, ending: Ending) -> Frame {
     }
   }
 
+  draw_advice(edit frame, app)
   wrong_turns = app.race.steps.count(step => replay.mishap(step) is not none)
   offer = "Press p for the replay, with {wrong_turns.with_noun("wrong turn", "wrong turns")}."
   frame.put(1, report_row + 3, offer, ink(palette.cream))
 
-  onward = if ending == :caught { "go on" } else { "try again" }
-  draw_keys(edit frame, [
-    ("Enter", onward),
-    ("u", "undo"),
-    ("p", "replay"),
-    ("n", "new try"),
-    ("Esc", "menu"),
-    ("q", "quit"),
-  ])
+  var keys: List<(Str, Str)> = match ending {
+    :caught => [("Enter", "go on")]
+    :sunset => [("Enter", "try again"), ("a", "hint")]
+  }
+
+  keys.append([("u", "undo"), ("p", "replay"), ("n", "new try"), ("Esc", "menu"), ("q", "quit")])
+  draw_keys(edit frame, keys)
   frame
 }
 

@@ -1,9 +1,11 @@
 // A Session runs the view with no terminal.
 import ./chase { Allowance, Chase }
 import ./garden { Plan }
+import ./helpers { fewest_steps }
 import ./levels { LevelIndex }
 import ./pages
 import ./race { Race }
+import ./search { Move }
 import ./words
 
 const up = "\x1b[A"
@@ -532,6 +534,44 @@ test "a hint hides nothing that's on the screen without it" {
   for line in type_keys(edit app, "").lines() { expect hinted.contains(line.trim()) }
 }
 
+test "a lost race is only called lost when I ask, and asking again goes back to what lost it" {
+  var app = garden_after(1, "j k k k j l j k k k")
+  expect not type_keys(edit app, "").contains("No catch")
+  told = type_keys(edit app, "a")
+  expect told.contains("No catch is left. Press a again to redo step 8.")
+  expect told.contains("Sunset in 4 steps")
+  for keys in ["{escape}\r", "pp", "??"] { expect type_keys(edit app, keys) == told }
+
+  back = type_keys(edit app, "a")
+  expect back.contains("Sunset in 7 steps")
+  expect back == screen_after(garden_after(1, "j k k k j l j"), "")
+  expect type_keys(edit app, "a").contains("Hint: vote →. Catch on step 12.")
+  expect type_keys(edit app, "lllkk").contains(each("That took 12 steps", "with 1 wrong turn."))
+}
+
+test "I can ask after sunset, and a only goes back while its offer is shown" {
+  var app = garden_after(5, wasted_block)
+  offer = "No catch is left. Press a again to redo step 1."
+  told = type_keys(edit app, "a")
+  for text in [offer, "The sun has set", "a hint"] { expect told.contains(text) }
+  expect type_keys(edit app, "l") == told  // It's too late for that to be a vote.
+
+  undone = type_keys(edit app, "u")
+  expect undone.contains("Sunset in 1 step ") and not undone.contains("No catch")
+  again = type_keys(edit app, "a")
+  expect again.contains("Sunset in 1 step ") and again.contains(offer)
+  back = type_keys(edit app, "a")
+  for text in ["Sunset in 20 steps", "2 blocks", "1 roar"] { expect back.contains(text) }
+  expect type_keys(edit app, "llrrjjjjgjjllkkllgkk").contains("That took 16 steps")
+}
+
+test "asking in a lost race leaves my trick alone, and a trick's key clears the answer" {
+  app = garden_after(5, "gj r")
+  expect screen_after(app, "a").contains(each("No catch is left.", "Lion roars a rose"))
+  key = each("g", "s", "r", "j", "n")
+  expect screen_after(app, "a{key}") == screen_after(app, key)
+}
+
 table Press | key: Str {
   north     | "k"
   east      | "l"
@@ -568,6 +608,10 @@ test "whatever is pressed, each step on record follows from the one before" (
       chase = chase.after(step.ballot.lion)
       expect step.after == chase
     }
+
+    // What's left of the daylight and the tricks is just what those votes would leave.
+    if app.race.now.trick is some(trick) { expect chase.prepare(trick) is none }
+    expect app.race.now == chase
   }
 }
 
@@ -616,6 +660,25 @@ test "leaving a race for the list and coming back changes nothing in it" (
     while not list.contains("> {number}.") { list = type_keys(edit app, down) }
     expect type_keys(edit app, "\r") == screen and app.race == race
   }
+}
+
+test "from anywhere in a race, the hints catch the tail on the step that the first one named" (
+  level: LevelIndex,
+  moves: [Move; 3],
+) {
+  var app = App.new()
+  app.enter(level)
+  for move in moves {
+    if move.trick is some(tried) { _ = app.race.prepare(tried) }
+    app.vote(move.vote)
+  }
+
+  is_lost = fewest_steps(app.race.now) is none
+  expect type_keys(edit app, "a").contains("No catch is left.") == is_lost
+  if is_lost { _ = type_keys(edit app, "aa") }
+
+  some(:hint(_, catch_step)) = app.race.advice else panic("no hint was given")
+  _ = follow_hints(edit app, catch_step)
 }
 
 test "no key but Enter changes the race from the replay" {

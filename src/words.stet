@@ -70,6 +70,7 @@ fn instruction(move: Move) -> Text {
 pub fn advise(advice: Advice) -> Text {
   match advice {
     :hint(move, catch_step) => "Hint: {instruction(move)}. Catch on step {catch_step}."
+    :redo(index) => "No catch is left. Press a again to redo step {index + 1}."
   }
 }
 
