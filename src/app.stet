@@ -133,6 +133,12 @@ pub fn App.ask(edit self) {
   @race.ask()
 }
 
+pub fn App.ask_in_replay(edit self) {
+  claim self == App { ..old self, screen: @screen }
+
+  if edit @screen is :replay(film) { film.ask() }
+}
+
 pub fn App.vote(edit self, direction: Direction) {
   claim @level == old @level
 

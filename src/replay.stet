@@ -3,7 +3,7 @@ part proofs/replay
 
 import ./chase { Chase }
 import ./race { Race, Step }
-import ./search { can_catch, is_quickest, leads_to }
+import ./search { Move, best_move, can_catch, is_best_move, is_quickest, leads_to }
 
 // Why a step counts as a wrong turn: it put off the quickest catch by so many steps, or for good.
 pub type Mishap = delay(Int) | lost
@@ -78,8 +78,16 @@ pub type Replay {
   pub readonly steps: List<Step>,
   pub readonly at: Size = 0,  // the step that's shown
   pub readonly is_playing: Bool = false,
+  pub readonly better: Move? = none,  // than the step that's shown, if the player has asked
 } where at < steps.size
   claim every method { @steps == old @steps }
+
+  // A better move is only shown at a wrong turn, and is what a hint would have advised there.
+  claim if @better is some(move) {
+    @is_wrong_turn(@at)
+      and @steps[@at].quickest_before is some(fewest)
+      and is_best_move(@steps[@at].before.without_trick(), move, fewest)
+  }
 
 // Returns none if there's nothing to replay yet.
 pub fn Replay.new(steps: [Step]) -> Replay? {
@@ -118,6 +126,7 @@ pub fn Replay.wrong_turns(self) -> List<Size> {
 fn Replay.is_at_end(self) -> Bool { @at == @steps.size - 1 }
 
 fn Replay.pause_at(edit self, index: Size) {
+  if index != @at { @better = none }
   @at = index
   @is_playing = false
 }
@@ -162,9 +171,24 @@ pub fn Replay.toggle_playing(edit self) {
   }
 
   if @is_at_end() and not @is_playing {
-    @at = 0
+    @pause_at(0)
     @is_playing = mishap(@step()) is none
   } else {
     @is_playing = not @is_playing
+  }
+}
+
+// At a wrong turn, this pauses and finds a better move.
+pub fn Replay.ask(edit self) {
+  claim if (old self).is_wrong_turn(old @at) {
+    @at == old @at and not @is_playing and @better is not none
+  } else {
+    self == old self
+  }
+
+  step = @step()
+  if mishap(step) is not none and step.quickest_before is some(fewest) {
+    @is_playing = false
+    if @better is none { @better = best_move(step.before, fewest) }
   }
 }

@@ -49,6 +49,16 @@ test "playing pauses at every wrong turn and at the end, and then starts over" {
   expect not replay_of("d.>..wT", [:west, :east]).is_playing
 }
 
+test "a better move goes when the replay plays on" {
+  var replay = stroll()
+  replay.next_wrong_turn()
+  replay.ask()
+  expect replay.better == Move { trick: none, vote: :east }
+  replay.toggle_playing()
+  replay.tick()
+  expect replay.better is none
+}
+
 test "a replay of just one step can be stopped" {
   var replay = replay_of(">...T", [:east])
   expect replay.is_playing

@@ -213,12 +213,22 @@ fn playback(app: App, film: Replay) -> Frame {
   }
 
   frame.put(1, report_row + 1, words.report(step), ink(palette.cream))
-  if words.trick(step.before) is some(trick) { frame.put(1, report_row + 2, trick, ink(gold)) }
+  var column = 1
+  if words.trick(step.before) is some(trick) {
+    frame.put(column, advice_row, trick, ink(gold))
+    column += trick.char_count() + 2
+  }
+
+  if film.better is some(move) {
+    frame.put(column, advice_row, "Better: {words.instruction(move)}.", bold(palette.cream))
+  }
+
   draw_timeline(edit frame, film, report_row + 3)
   draw_keys(edit frame, [
     ("Space", if film.is_playing { "stop" } else { "play" }),
     ("←→", "step"),
     ("↑↓", "wrong turns"),
+    ("a", "hint"),
     ("Enter", "vote again"),
     ("Esc", "back"),
     ("q", "quit"),

@@ -68,6 +68,7 @@ fn handle_keys(edit app: App) {
     :race => handle_race_keys(edit app)
     :replay(film) => {
       handle_replay_keys(edit film)
+      if ui.is_pressed(:char('a')) { app.ask_in_replay() }
       if ui.is_pressed(:escape) or ui.is_pressed(:char('p')) { app.screen = :race }
       if ui.is_pressed(:enter) { app.take_over() }
     }

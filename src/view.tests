@@ -572,6 +572,50 @@ test "asking in a lost race leaves my trick alone, and a trick's key clears the 
   expect screen_after(app, "a{key}") == screen_after(app, key)
 }
 
+test "a adds a better vote to a wrong turn, which still shows all that really happened" {
+  var app = garden_after(4, slow_win)
+  caught = type_keys(edit app, "")
+  expect type_keys(edit app, "a") == caught
+
+  plain = type_keys(edit app, "p")
+  expect plain.contains("Replay 1 of 16. Wrong turn: it cost 2 steps.")
+  expect plain.contains("Lion and Serpent outvoted Goat") and plain.contains("a hint")
+  (advised, line) = (type_keys(edit app, "a"), " Better: block Serpent and vote ←.")
+  expect advised.contains(line) and advised.replace(line, "") == plain
+  expect type_keys(edit app, each("{right}{left}", "pp", "{escape}p")) == plain
+  expect type_keys(edit app, "a\r") == screen_after(garden_after(4, ""), "")
+}
+
+test "a better vote fits beside the trick that was really used" {
+  expect screen_after(garden_after(4, "rrl"), "pa")
+    .contains("Lion roars a warm stone over the wall.  Better: block Serpent and vote ←.\n")
+}
+
+// The first and the last of these three steps are wrong turns.
+fn is_better_shown_after(keys: Str) -> Bool {
+  screen_after(app_in(corridor), "hlhp{keys}").contains("Better: vote →.")
+}
+
+test is_better_shown_after {
+  "a"   => true
+  "aa"  => true
+  "a??" => true
+  "ah"  => true
+  "ak"  => true
+  "a "  => true
+  "al"  => false
+  "aj"  => false
+  "la"  => false
+  "jal" => true
+  "jaj" => true
+  "ja " => false
+}
+
+test "a pauses the replay at a wrong turn, and does nothing at another step" {
+  expect replay_after(each("j a", "ja a")) == (2, false)
+  expect replay_after("a") == (0, true)
+}
+
 table Press | key: Str {
   north     | "k"
   east      | "l"

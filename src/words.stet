@@ -58,7 +58,7 @@ pub fn regret(mishap: Mishap) -> Text {
   }
 }
 
-fn instruction(move: Move) -> Text {
+pub fn instruction(move: Move) -> Text {
   vote = "vote {arrow(move.vote)}"
   match move.trick {
     some(:block(neighbor)) => "block {name(neighbor.head)} and {vote}"
