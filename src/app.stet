@@ -11,14 +11,21 @@ pub type Screen = title | race | replay(Replay)
 pub data App {
   screen: Screen = :title,
   is_reading_rules: Bool = false,  // They cover the screen, which waits.
-  selected: LevelIndex = 0,  // the garden that the title page's list points at
-  level: LevelIndex,  // the garden that the race is in
-  race: Race,  // It's kept behind the title page, until another starts.
-  refusal: Refusal? = none,  // why the last key did nothing
-  best: [Size?; levels.count] = [none; levels.count],  // the quickest catch in each garden
+  selected: LevelIndex = 0,        // the garden that the title page's list points at
+  level: LevelIndex,               // the garden that the race is in
+  race: Race,                      // It's kept behind the title page, until another starts.
+  refusal: Refusal? = none,        // why the last key did nothing
+
+  // The quickest catch in each garden, without help and with it.
+  best: [Size?; levels.count] = [none; levels.count],
+  helped_best: [Size?; levels.count] = [none; levels.count],
 }
 
 pub fn App.new() -> App { App { level: 0, race: Race(levels.starts[0]) } }
+
+pub spec fn App.has_bests_of(self, earlier: App) -> Bool {
+  @best == earlier.best and @helped_best == earlier.helped_best
+}
 
 // Moves up or down the title page's list of gardens, which wraps around.
 pub fn App.browse(edit self, by: Int) {
@@ -43,7 +50,7 @@ pub fn App.is_waiting(self, level: LevelIndex) -> Bool {
 
 // Returns to the race that waits in the selected garden, or else starts one there.
 pub fn App.open_selected(edit self) {
-  claim @best == old @best
+  claim @has_bests_of(old self)
   claim if (old self).is_waiting(old @selected) {
     self == App { ..old self, screen: :race }
   } else {
@@ -57,12 +64,13 @@ pub spec fn App.is_starting(self, level: Int) -> Bool {
   @screen is :race
     and @level == level
     and @race.steps.is_empty()
+    and not @race.is_helped
     and @race.now == levels.starts[@level]
 }
 
 // Starts a race from the beginning.
 pub fn App.enter(edit self, level: LevelIndex) {
-  claim @is_starting(level) and @best == old @best
+  claim @is_starting(level) and @has_bests_of(old self)
   claim @race.now.daylight == levels.all[level].par + 4
 
   @screen = :race
@@ -73,7 +81,7 @@ pub fn App.enter(edit self, level: LevelIndex) {
 
 // A catch leads to the next garden, and sunset to another try at this one.
 pub fn App.move_on(edit self) {
-  claim @best == old @best
+  claim @has_bests_of(old self)
   claim match (old @race).now.ending() {
     some(:caught) if old @level == levels.count - 1 => @screen is :title
     some(:caught) => @is_starting(old @level + 1)
@@ -93,7 +101,7 @@ pub fn App.move_on(edit self) {
 }
 
 pub fn App.watch_replay(edit self) {
-  claim @race == old @race and @level == old @level and @best == old @best
+  claim @race == old @race and @level == old @level and @has_bests_of(old self)
   claim @race.steps.is_empty() or (@screen is :replay(film) and film.steps == @race.steps)
 
   if Replay(@race.steps) is some(film) { @screen = :replay(film) }
@@ -101,7 +109,7 @@ pub fn App.watch_replay(edit self) {
 
 // Leaves the replay, to hold the vote that it was showing over again.
 pub fn App.take_over(edit self) {
-  claim @level == old @level and @best == old @best
+  claim @level == old @level and @has_bests_of(old self)
   claim if old @screen is :replay(film) and film.steps == (old @race).steps {
     @race.now == film.steps[film.at].before.without_trick() and @race.steps == film.steps[..film.at]
   }
@@ -114,6 +122,7 @@ pub fn App.take_over(edit self) {
 // Forgets the last vote, as playing on from the replay's last step does.
 pub fn App.take_back(edit self) {
   claim self == App { ..old self, race: @race, refusal: @refusal }
+  claim @race.is_helped == (old @race).is_helped
   claim if (old @race).steps.last() is some(last) {
     @race.now == last.before.without_trick() and @race.steps + [last] == (old @race).steps
   } else {
@@ -134,9 +143,15 @@ pub fn App.ask(edit self) {
 }
 
 pub fn App.ask_in_replay(edit self) {
-  claim self == App { ..old self, screen: @screen }
+  claim self == App { ..old self, screen: @screen, race: @race }
+  claim @race.now == (old @race).now and @race.steps == (old @race).steps
+  claim @race.is_helped
+    == ((old @race).is_helped or (@screen is :replay(film) and film.better is not none))
 
-  if edit @screen is :replay(film) { film.ask() }
+  if edit @screen is :replay(film) {
+    film.ask()
+    if film.better is not none { @race.mark_helped() }
+  }
 }
 
 pub fn App.vote(edit self, direction: Direction) {
@@ -149,24 +164,37 @@ pub fn App.vote(edit self, direction: Direction) {
     @race == old @race
   }
 
-  // Only a catch sets a best, only in its own garden, and a slower one never replaces it.
-  claim every level: LevelIndex {
-    (taken, earlier) = (@race.steps.size, (old @best)[level])
-    if level == @level
-        and @race.now.ending() == :caught
+  // Only a catch sets a best, only of its own kind in its own garden, and a slower one never
+  // replaces it.
+  claim every level: LevelIndex, is_helped: Bool {
+    (taken, earlier) = (@race.steps.size, (old self).best_in(level, is_helped))
+    is_catch = (old @race).now.ending() is none and @race.now.ending() == :caught
+    if is_catch
+        and level == @level
+        and is_helped == (old @race).is_helped
         and not (earlier is some(best) and best <= taken) {
-      @best[level] == taken
+      @best_in(level, is_helped) == taken
     } else {
-      @best[level] == earlier
+      @best_in(level, is_helped) == earlier
     }
   }
 
+  // A helped catch never touches an unhelped best.
+  claim if (old @race).is_helped { @best == old @best }
+
   @refusal = none
+  if @race.now.ending() is not none { return }
+
   @race.vote(direction)
   if @race.now.ending() == :caught {
     steps = @race.steps.size
-    @best[@level] = min(@best[@level] else steps, steps)
+    edit best = if @race.is_catch_helped() { @helped_best[@level] } else { @best[@level] }
+    best = min(best else steps, steps)
   }
+}
+
+pub spec fn App.best_in(self, level: LevelIndex, is_helped: Bool) -> Size? {
+  if is_helped { @helped_best[level] } else { @best[level] }
 }
 
 pub fn App.toggle_block(edit self, neighbor: Neighbor) {
@@ -176,7 +204,7 @@ pub fn App.toggle_block(edit self, neighbor: Neighbor) {
     if before.trick == block { none } else if before.allows(block) { block } else { before.trick },
     old @race,
   )
-  claim @level == old @level and @best == old @best
+  claim @level == old @level and @has_bests_of(old self)
 
   @choose_trick(if @race.now.trick == :block(neighbor) { none } else { :block(neighbor) })
 }
@@ -200,7 +228,7 @@ pub fn App.aim_roar(edit self) {
   }
 
   claim @race.has_only_chosen(@race.now.trick, old @race)
-  claim @level == old @level and @best == old @best
+  claim @level == old @level and @has_bests_of(old self)
 
   now = @race.now
   is_aiming = now.trick is some(:roar(_))

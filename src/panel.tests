@@ -76,6 +76,7 @@ test "for every ballot, the replay says how each head fared and who outvoted who
     after: before.after(:east),
     quickest_before: 3,
     quickest_after: 2,
+    is_helped: false,
   }
 
   var frame = Frame.new((80, 24))

@@ -12,6 +12,8 @@ pub data Step {
   // The fewest votes that could still catch the tail, or none if the race was lost.
   quickest_before: Size?,
   quickest_after: Size?,
+
+  is_helped: Bool,  // whether the race had been helped by the time of this vote
 }
 
 pub fn Step.is_bump(self) -> Bool { @after.chimera == @before.chimera }
@@ -35,6 +37,7 @@ pub type Race {
   pub readonly steps: List<Step> = [],
   pub readonly now: Chase,
   pub readonly advice: Advice? = none,
+  pub readonly is_helped: Bool = false,
 }
   // The record is true: each step has the votes that were cast, and what came of them.
   claim every step in @steps { step.is_faithful() }
@@ -76,10 +79,14 @@ pub type Race {
       and @steps[index].quickest_after is none
   }
 
+  // Any advice is help, and nothing undoes help.
+  claim @advice is none or @is_helped
+  claim every method { @is_helped or not old @is_helped }
+
 pub spec fn Race.start(self) -> Chase { (@steps.first()?.before else @now).without_trick() }
 
 pub fn Race.new(start: Chase) -> Race {
-  claim result.now == start and result.steps.is_empty() and result.advice is none
+  claim result.now == start and result.steps.is_empty() and not result.is_helped
 
   Race { now: start }
 }
@@ -87,11 +94,15 @@ pub fn Race.new(start: Chase) -> Race {
 // The steps of daylight that the race began with.
 pub fn Race.day(self) -> Size { @steps.size + @now.daylight }
 
+// Help that comes after the catch doesn't count against it.
+pub fn Race.is_catch_helped(self) -> Bool { @steps.last() is some(last) and last.is_helped }
+
 // Whether this is `earlier` with this trick ready and no advice, and nothing else changed.
 pub spec fn Race.has_only_chosen(self, trick: Trick?, earlier: Race) -> Bool {
   @now.trick == trick
     and @now.without_trick() == earlier.now.without_trick()
     and @steps == earlier.steps
+    and @is_helped == earlier.is_helped
     and @advice is none
 }
 
@@ -126,6 +137,8 @@ pub fn Race.vote(edit self, lion: Direction) {
       and @steps.last() is some(step)
       and @steps == old @steps + [step]
       and (step.before, step.ballot, step.after) == (old @now, (old @now).ballot(lion), @now)
+      and step.is_helped == old @is_helped
+      and @is_helped == old @is_helped
       and @advice is none
   }
 
@@ -139,6 +152,7 @@ pub fn Race.vote(edit self, lion: Direction) {
     after,
     quickest_before: @quickest(),
     quickest_after: quickest_catch(after),
+    is_helped: @is_helped,
   }
 
   @steps.push(step)
@@ -152,7 +166,7 @@ pub fn Race.rewind(edit self, index: Size) {
 
   // The garden, the tail, the daylight and the tricks are all as they were at that moment.
   claim @now == (old @steps)[index].before.without_trick()
-  claim @steps == (old @steps)[..index] and @advice is none
+  claim @steps == (old @steps)[..index] and @advice is none and @is_helped == old @is_helped
 
   // Each step that's forgotten gives its daylight back, and there's always a vote to hold.
   claim @now.daylight == (old @now).daylight + (old @steps).size - index
@@ -193,6 +207,7 @@ pub fn Race.ask(edit self) {
       @hint(fewest)
     } else if @steps.find_where(step => step.is_loss()) is some(index) {
       @advice = :redo(index)
+      @is_helped = true
     }
   }
 }
@@ -203,4 +218,12 @@ fn Race.hint(edit self, fewest: Size) {
   move = best_move(@now, fewest) else panic("no move begins the quickest catch")
   if move.trick is some(trick) { _ = @now.prepare(trick) } else { @now.drop_trick() }
   @advice = :hint(move, @steps.size + fewest)
+  @is_helped = true
+}
+
+// For help that's given outside the garden.
+pub fn Race.mark_helped(edit self) {
+  claim self == Race { ..old self, is_helped: true }
+
+  @is_helped = true
 }

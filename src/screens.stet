@@ -3,7 +3,7 @@ import extra/tui { Frame, Style }
 import ./app { App }
 import ./board
 import ./chase { Chase, Ending }
-import ./levels
+import ./levels { LevelIndex }
 import ./pages
 import ./palette { bold, ink }
 import ./panel
@@ -42,12 +42,23 @@ fn draw_lines(edit frame: Frame, column: Int, top: Int, text: Str, style: Style)
   for row, line in text.lines() { frame.put(column, top + row, line, style) }
 }
 
+// The list leaves out a helped best unless it's quicker than the unhelped one, or there's no other.
+fn listed_helped_best(app: App, level: LevelIndex) -> Size? {
+  helped = try app.helped_best[level]
+  if app.best[level] is some(unhelped) and unhelped <= helped { none } else { helped }
+}
+
 fn draw_garden_list(edit frame: Frame, app: App, left: Int, top: Int) {
   frame.put(left + 28, top, "par  best", ink(palette.faint))
   for index, level in levels.all {
-    best: Text = match app.best[index] {
+    var best: Text = match app.best[index] {
       some(steps) => if steps == level.par { "{steps} *" } else { "{steps}" }
       none => "-"
+    }
+
+    if listed_helped_best(app, index) is some(steps) {
+      best.add(" ({steps})")
+      frame.put(left + 33, top + levels.count + 1, "( ) with help", ink(palette.faint))
     }
 
     (pointer, style) = if index == app.selected {
@@ -61,9 +72,10 @@ fn draw_garden_list(edit frame: Frame, app: App, left: Int, top: Int) {
     frame.put(left, top + 1 + index, line, style)
   }
 
-  if app.best.all(steps => steps is not none) {
+  catches = List.filled_by(levels.count, level => app.best[level] else app.helped_best[level])
+  if catches.all(steps => steps is not none) {
     frame.put(
-      left + 2,
+      left + 5,
       top + levels.count + 2,
       "All caught! The tail now wants a vote.",
       bold(gold),
@@ -83,7 +95,7 @@ fn title(app: App) -> Frame {
   draw_lines(edit frame, 3, 10, pages.body.join("\n"), ink(gold))
   frame.put(29, 16, `/\/\§`, bold(gold))
   draw_lines(edit frame, 3, 17, pages.story, ink(palette.faint))
-  draw_garden_list(edit frame, app, 35, 7)
+  draw_garden_list(edit frame, app, 31, 7)
   draw_keys(edit frame, [
     ("↑↓", "choose a garden"),
     ("Enter", "play"),
@@ -157,7 +169,9 @@ fn outcome(app: App, ending: Ending) -> Frame {
   match ending {
     :caught => {
       frame.put(1, report_row, "Caught it! All three heads take the credit.", bold(gold))
-      score = "That took {app.race.steps.size} steps, and par is {levels.all[app.level].par}."
+      help = if app.race.is_catch_helped() { " with help" } else { "" }
+      par = levels.all[app.level].par
+      score = "That took {app.race.steps.size} steps{help}, and par is {par}."
       frame.put(1, report_row + 1, score, ink(palette.cream))
     }
     :sunset => {

@@ -1,7 +1,6 @@
 import ./chase { Trick }
 import ./grid { Direction }
 import ./helpers { SmallGarden, arrow, chase_in, fewest_steps, line_at, style_at, text_at }
-import ./levels { LevelIndex }
 import ./race { Race, Step }
 import ./replay { Mishap }
 
@@ -170,6 +169,22 @@ test "the title page has each garden's own best, and stars only those at par" {
     each("Garden      10  11\n", "Walk           10  -\n", "Court       12  12 *\n")
   )
   expect not screen.contains("All caught!")
+}
+
+// Returns what the list says after the first garden's par, and whether it explains the brackets.
+fn listed(best: Size?, helped_best: Size?) -> (Text, Bool) {
+  var app = App.new()
+  (app.best[0], app.helped_best[0]) = (best, helped_best)
+  (line_at(draw(app), 64, 8), draw(app).text().contains("( ) with help"))
+}
+
+test listed {
+  none, none => ("-", false)
+  none, 10   => ("- (10)", true)
+  12, 10     => ("12 (10)", true)
+  12, 12     => ("12", false)
+  12, 14     => ("12", false)
+  10, 10     => ("10 *", false)
 }
 
 fn expect_legible(app: App) {

@@ -482,7 +482,9 @@ test "a hint readies its trick and spends nothing, and the hints lead to the cat
   expect voted.contains("0 blocks") and not voted.contains("Hint")
   expect type_keys(edit app, "la").contains("Hint: vote ↑. Catch on step 10.")
   expect follow_hints(edit app, 10) == "kklljjll"
-  expect type_keys(edit app, "").contains("with 0 wrong turns")
+  expect type_keys(edit app, "")
+    .contains(each("That took 10 steps with help, and par is 10.", "with 0 wrong turns"))
+  expect type_keys(edit app, escape).contains(each("Walk           10  - (10)\n", "( ) with help"))
 }
 
 test "a hint drops or replaces my trick, waits with the race, and goes when I go back" {
@@ -546,7 +548,8 @@ test "a lost race is only called lost when I ask, and asking again goes back to 
   expect back.contains("Sunset in 7 steps")
   expect back == screen_after(garden_after(1, "j k k k j l j"), "")
   expect type_keys(edit app, "a").contains("Hint: vote →. Catch on step 12.")
-  expect type_keys(edit app, "lllkk").contains(each("That took 12 steps", "with 1 wrong turn."))
+  expect type_keys(edit app, "lllkk")
+    .contains(each("That took 12 steps with help", "with 1 wrong turn."))
 }
 
 test "I can ask after sunset, and a only goes back while its offer is shown" {
@@ -562,7 +565,7 @@ test "I can ask after sunset, and a only goes back while its offer is shown" {
   expect again.contains("Sunset in 1 step ") and again.contains(offer)
   back = type_keys(edit app, "a")
   for text in ["Sunset in 20 steps", "2 blocks", "1 roar"] { expect back.contains(text) }
-  expect type_keys(edit app, "llrrjjjjgjjllkkllgkk").contains("That took 16 steps")
+  expect type_keys(edit app, "llrrjjjjgjjllkkllgkk").contains("That took 16 steps with help")
 }
 
 test "asking in a lost race leaves my trick alone, and a trick's key clears the answer" {
@@ -614,6 +617,68 @@ test is_better_shown_after {
 test "a pauses the replay at a wrong turn, and does nothing at another step" {
   expect replay_after(each("j a", "ja a")) == (2, false)
   expect replay_after("a") == (0, true)
+}
+
+test "help after a catch leaves that catch alone, but the race's next one is helped" {
+  var app = garden_after(4, slow_win)
+  quick_win = "shkkrkkkkhhhjjjl"
+  caught = type_keys(edit app, "")
+  expect caught.contains("That took 16 steps, and par is 14.")
+  expect type_keys(edit app, "apa{right}{left}{escape}{each("", "l")}") == caught
+  expect app.helped_best[3] is none
+
+  expect type_keys(edit app, "p\r{quick_win}").contains("That took 14 steps with help, and par")
+  both = type_keys(edit app, "u{escape}")
+  expect both.contains("Terrace      14  16 (14) waiting\n") and both.contains("( ) with help")
+  starred = type_keys(edit app, "\rn{quick_win}{escape}")
+  expect starred.contains("Terrace      14  14 *\n") and not starred.contains("with help")
+}
+
+test "u isn't help, and nor is an a that shows nothing" {
+  var app = garden_after(1, "j j p{left}")
+  expect type_keys(edit app, "") == type_keys(edit app, "a")
+  for keys in ["{escape}kulljjlllk", "auk"] {
+    expect type_keys(edit app, keys).contains("That took 10 steps, and par is 10.")
+  }
+
+  expect type_keys(edit app, "u").contains("Sunset in 5 steps")
+  expect type_keys(edit app, escape).contains("10  10 * waiting\n")
+}
+
+// The keys have to leave the first garden at its start.
+fn is_helped_after(keys: Str) -> Bool {
+  screen = screen_after(garden_after(1, keys), first_win)
+  expect screen.contains("That took 10 steps")
+  screen.contains("with help")
+}
+
+test "waiting or going back doesn't undo help, and starting afresh does" {
+  sunset = "k".repeat(14)
+  expect is_helped_after(
+    each("a g", "a j u", "a j p\r", "a j {escape}\r u", "{sunset} a {"u".repeat(14)}")
+  )
+  expect not is_helped_after(each("a n", "a {escape}\r", "{sunset} a \r"))
+}
+
+test "each kind of best only gives way to a quicker catch of its own kind" {
+  var app = garden_after(4, "a s {slow_win}")
+  expect (app.best[3], app.helped_best[3]) == (none, 16)
+  _ = type_keys(edit app, "n")
+  _ = follow_hints(edit app, 14)
+  _ = type_keys(edit app, "nas{slow_win}n{slow_win}")
+  expect (app.best[3], app.helped_best[3]) == (16, 14)
+}
+
+test "the hints win every garden at par, which counts as all caught but earns no star" {
+  var app = garden_after(1, "{first_win}\r")
+  for level in levels.all[1..] {
+    _ = follow_hints(edit app, level.par)
+    _ = type_keys(edit app, "\r")
+  }
+
+  list = type_keys(edit app, "")
+  expect list.contains("All caught!") and list.count("*") == 1 and list.count("- (") == 7
+  for line in pages.story.lines() { expect list.contains(line) }
 }
 
 table Press | key: Str {
@@ -669,14 +734,17 @@ test "only a catch changes a best, and the race waits behind the other screens" 
     before = app
     _ = type_keys(edit app, press.key)
 
-    var best = copy before.best
+    var best = copy before.best, helped_best = copy before.helped_best
     if before.race.now.ending() is none and app.race.now.ending() == :caught {
-      best[before.level] = min(best[before.level] else 99, app.race.steps.size)
+      edit kind = if before.race.is_helped { helped_best } else { best }
+      kind[before.level] = min(kind[before.level] else 99, app.race.steps.size)
     }
 
-    expect app.best == best
+    expect app.best == best and app.helped_best == helped_best
     if before.is_reading_rules or (before.screen is not :race and press != :enter) {
-      expect app.race == before.race
+      var race = copy before.race
+      if app.screen is :replay(film) and film.better is not none { race.mark_helped() }
+      expect app.race == race
     }
   }
 }
@@ -725,7 +793,7 @@ test "from anywhere in a race, the hints catch the tail on the step that the fir
   _ = follow_hints(edit app, catch_step)
 }
 
-test "no key but Enter changes the race from the replay" {
+test "no key but Enter changes the race from the replay of a good vote" {
   var app = app_in(crossing)
   _ = type_keys(edit app, "lp")
   race = app.race
