@@ -3,6 +3,7 @@ import ./chase { Refusal, Trick }
 import ./grid { Direction }
 import ./levels { LevelIndex }
 import ./neighbors { Neighbor }
+import ./pages { RulesPage }
 import ./race { Race }
 import ./replay { Replay }
 
@@ -10,11 +11,11 @@ pub type Screen = title | race | replay(Replay)
 
 pub data App {
   screen: Screen = :title,
-  is_reading_rules: Bool = false,  // They cover the screen, which waits.
-  selected: LevelIndex = 0,        // the garden that the title page's list points at
-  level: LevelIndex,               // the garden that the race is in
-  race: Race,                      // It's kept behind the title page, until another starts.
-  refusal: Refusal? = none,        // why the last key did nothing
+  rules_page: RulesPage? = none,  // It covers the screen, which waits.
+  selected: LevelIndex = 0,       // the garden that the title page's list points at
+  level: LevelIndex,              // the garden that the race is in
+  race: Race,                     // It's kept behind the title page, until another starts.
+  refusal: Refusal? = none,       // why the last key did nothing
 
   // The quickest catch in each garden, without help and with it.
   best: [Size?; levels.count] = [none; levels.count],

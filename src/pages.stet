@@ -22,7 +22,12 @@ pub const story = """
   insist on a vote.
   """
 
-pub const rules = """
+pub table RulesPage | text: Str {
+  chase             | chase_rules
+  help              | help_rules
+}
+
+const chase_rules = """
   You are the lion. Step onto your tail before sunset. It coils up before
   every second vote, and then hops if that makes your walk to it longer.
 
@@ -43,4 +48,22 @@ pub const rules = """
 
   A wrong turn is a vote that, with its trick, puts off the quickest catch
   or loses a race that could still be won. The replay marks each one.
+  """
+
+const help_rules = """
+  If you're stuck:
+    u   Undo your last vote, even after sunset or a catch. You get back its
+        daylight and its trick. This doesn't count as help.
+
+    a   Ask for a hint. It names a trick and a vote that begin the quickest
+        catch, and gets that trick ready. You may still choose otherwise.
+
+        If no catch is left, it names the vote that lost the race. Press a
+        again to go back to just before that vote.
+
+        On a wrong turn in the replay, it shows a better vote.
+
+  Once a has shown you anything, the race is helped until you start afresh.
+  The list shows your quickest helped catch in brackets, if it beats your
+  best without help or is the only one. Only par without help earns a star.
   """

@@ -4,7 +4,7 @@ import ./app { App }
 import ./board
 import ./chase { Chase, Ending }
 import ./levels { LevelIndex }
-import ./pages
+import ./pages { RulesPage }
 import ./palette { bold, ink }
 import ./panel
 import ./replay { Replay }
@@ -105,11 +105,16 @@ fn title(app: App) -> Frame {
   frame
 }
 
-fn rules() -> Frame {
+fn rules(page: RulesPage) -> Frame {
   var frame = blank((columns, rows))
   frame.put(3, 1, "The rules of the house", bold(gold))
-  draw_lines(edit frame, 3, 3, pages.rules, ink(palette.cream))
-  draw_keys(edit frame, [("Esc", "back"), ("q", "quit")])
+  draw_lines(edit frame, 3, 3, page.text, ink(palette.cream))
+  turn = match page {
+    :chase => ("→", "next page: hints (a) and undo (u)")
+    :help => ("←", "previous page")
+  }
+
+  draw_keys(edit frame, [turn, ("Esc", "back"), ("q", "quit")])
   frame
 }
 
@@ -251,7 +256,7 @@ fn playback(app: App, film: Replay) -> Frame {
 }
 
 pub fn draw(app: App) -> Frame {
-  if app.is_reading_rules { return rules() }
+  if app.rules_page is some(page) { return rules(page) }
 
   match app.screen {
     :title => title(app)

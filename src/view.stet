@@ -56,10 +56,23 @@ fn handle_replay_keys(edit film: Replay) {
   if film.is_playing and ui.every("replay", replay_pace) { film.tick() }
 }
 
+fn handle_rules_keys(edit app: App) {
+  match pressed_direction() {
+    some(:west | :north) => app.rules_page = :chase
+    some(:east | :south) => app.rules_page = :help
+    none => {}
+  }
+
+  if ui.is_pressed(:escape) or ui.is_pressed(:enter) { app.rules_page = none }
+}
+
 fn handle_keys(edit app: App) {
-  if ui.is_pressed(:char('?')) { app.is_reading_rules = not app.is_reading_rules }
-  if app.is_reading_rules {
-    if ui.is_pressed(:escape) or ui.is_pressed(:enter) { app.is_reading_rules = false }
+  if ui.is_pressed(:char('?')) {
+    app.rules_page = if app.rules_page is none { :chase } else { none }
+  }
+
+  if app.rules_page is not none {
+    handle_rules_keys(edit app)
     return
   }
 

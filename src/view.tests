@@ -3,7 +3,7 @@ import ./chase { Allowance, Chase }
 import ./garden { Plan }
 import ./helpers { fewest_steps }
 import ./levels { LevelIndex }
-import ./pages
+import ./pages { RulesPage }
 import ./race { Race }
 import ./search { Move }
 import ./words
@@ -440,8 +440,16 @@ test "the rules say what a wrong turn is" {
 }
 
 test "the rules fit on their page" {
-  screen = screen_after(App.new(), "?")
-  for line in pages.rules.lines() { expect screen.contains(line) }
+  (keys, page) = each(("?", RulesPage.chase), ("?l", RulesPage.help))
+  screen = screen_after(App.new(), keys)
+  for line in page.text.lines() { expect screen.contains(line) }
+}
+
+test "the rules open at their first page, and the second tells of a and u" {
+  expect screen_after(App.new(), "?{right}").contains(each("a   Ask for a hint", "u   Undo"))
+  expect screen_after(App.new(), each("?lh", "?jk", "?l??")) == screen_after(App.new(), "?")
+  expect screen_after(first_garden(), "j?lau{each(escape, "\r", "?")}")
+    == screen_after(first_garden(), "j")
 }
 
 test "a catch shows in the garden and in the replay" {
@@ -741,7 +749,7 @@ test "only a catch changes a best, and the race waits behind the other screens" 
     }
 
     expect app.best == best and app.helped_best == helped_best
-    if before.is_reading_rules or (before.screen is not :race and press != :enter) {
+    if before.rules_page is not none or (before.screen is not :race and press != :enter) {
       var race = copy before.race
       if app.screen is :replay(film) and film.better is not none { race.mark_helped() }
       expect app.race == race
@@ -757,7 +765,7 @@ test "leaving a race for the list and coming back changes nothing in it" (
   app.enter(level)
   for (press, stray) in presses {
     screen = type_keys(edit app, press.key)
-    if app.screen is not :race or app.is_reading_rules { continue }
+    if app.screen is not :race or app.rules_page is not none { continue }
 
     (race, number) = (app.race, app.level + 1)
     if race.steps.is_empty() or race.now.ending() == :caught {
@@ -767,7 +775,7 @@ test "leaving a race for the list and coming back changes nothing in it" (
 
     // Any key but Enter can be pressed at the list. Then the player finds the garden again.
     var list = type_keys(edit app, "{escape}{if stray == :enter { "" } else { stray.key }}")
-    if app.is_reading_rules { list = type_keys(edit app, escape) }
+    if app.rules_page is not none { list = type_keys(edit app, escape) }
     expect waiting_on(list) == [number]
     while not list.contains("> {number}.") { list = type_keys(edit app, down) }
     expect type_keys(edit app, "\r") == screen and app.race == race
