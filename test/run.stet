@@ -16,20 +16,24 @@ fn wait_for(terminal: net.Conn, edit screen: tui.Pane, text: Str) {
   }
 }
 
-// Garden 7 has ten times the positions of any other, and its first vote has to search the most.
+// Garden 7 has ten times the positions of any other, and its first keys have to search the most.
 // This takes the best of three tries, so that a busy machine isn't blamed on the program.
-fn time_first_vote(terminal: net.Conn, edit screen: tui.Pane, vote: Str, verdict: Str) {
+fn time_keys(terminal: net.Conn, edit screen: tui.Pane, keys: Str, answer: Str, restart: Str) {
   var fastest = 1h
   for _ in 0..3 {
     began = Clock.monotonic()
-    terminal.add("{vote}p".bytes)
-    wait_for(terminal, edit screen, "Replay 1 of 1.{verdict}")
+    terminal.add(keys.bytes)
+    wait_for(terminal, edit screen, answer)
     fastest = min(fastest, Clock.monotonic() - began)
-    terminal.add("pn".bytes)
-    wait_for(terminal, edit screen, "new try")
+
+    // A look at the rules makes sure that the next try can't see this one's answer.
+    terminal.add("{restart}?".bytes)
+    wait_for(terminal, edit screen, "next page")
+    terminal.add("?".bytes)
+    wait_for(terminal, edit screen, "a hint")
   }
 
-  if fastest >= 500ms { panic("{vote} and its replay took {fastest}") }
+  if fastest >= 500ms { panic("{keys} took {fastest}") }
 }
 
 fn main() {
@@ -53,8 +57,18 @@ fn main() {
   wait_for(terminal, edit screen, "[→]")  // The replay has reached its third step by itself.
   terminal.add("p\x1bkk\r".bytes)
   wait_for(terminal, edit screen, "Sunset in 20 steps")
-  time_first_vote(terminal, edit screen, "l", "\n")
-  time_first_vote(terminal, edit screen, "sl", " Wrong turn: it cost 4 steps.")
+  time_keys(terminal, edit screen, "lp", "Replay 1 of 1.\n", restart: "pn")
+  time_keys(
+    terminal,
+    edit screen,
+    "slp",
+    "Replay 1 of 1. Wrong turn: it cost 4 steps.",
+    restart: "pn",
+  )
+  time_keys(terminal, edit screen, "a", "Hint: vote →. Catch on step 16.", restart: "n")
+  terminal.add("slp".bytes)
+  wait_for(terminal, edit screen, "Replay 1 of 1.")
+  time_keys(terminal, edit screen, "a", "Better: vote →.", restart: "pp")
   terminal.add("q".bytes)
 
   // Read to the end, since it can't end while the terminal's buffer is full.
