@@ -1,4 +1,6 @@
 // A chase from its start: every step that was taken, and how things stand now.
+part proofs/race
+
 import ./chase { Chase, Refusal, Trick }
 import ./grid { Direction }
 import ./search { Move, best_move, comes_of, is_best_move, is_quickest, quickest_catch }
@@ -199,6 +201,12 @@ pub fn Race.ask(edit self) {
 
   claim if @advice is some(:redo(_)) { @now == old @now }
 
+  // In a garden that can be won, there's always an answer.
+  claim if before.ending() != :caught and old @advice is none {
+    @advice is not none or is_quickest(@start(), none)
+  }
+
+  proof some_vote_lost_it(self)
   match @advice {
     some(:hint(_, _)) => {}
     some(:redo(index)) => @rewind(index)
@@ -214,6 +222,8 @@ pub fn Race.ask(edit self) {
 
 fn Race.hint(edit self, fewest: Size) {
   proved require is_quickest(@now.without_trick(), fewest) and @now.ending() != :caught
+  claim @advice is some(:hint(_, _))
+  claim @steps == old @steps and @now.without_trick() == (old @now).without_trick()
 
   move = best_move(@now, fewest) else panic("no move begins the quickest catch")
   if move.trick is some(trick) { _ = @now.prepare(trick) } else { @now.drop_trick() }
@@ -226,4 +236,28 @@ pub fn Race.mark_helped(edit self) {
   claim self == Race { ..old self, is_helped: true }
 
   @is_helped = true
+}
+
+// `followed` is `hinted` after the vote that its hint names, and perhaps after asking again. The
+// tail is caught on exactly the step that was named, and until then each hint names that step too.
+pub proof fn hints_keep_their_word(hinted: Race, followed: Race, move: Move, catch_step: Size) {
+  require hinted.advice == :hint(move, catch_step)
+  require followed.steps.size == hinted.steps.size + 1
+  require followed.now.without_trick() == hinted.now.after(move.vote)
+
+  claim followed.now.heading == move.vote
+  claim followed.now.ending() == if followed.steps.size == catch_step { :caught } else { none }
+  claim not is_quickest(followed.now.without_trick(), none)
+  claim if followed.advice is some(next) { next is :hint(_, step) and step == catch_step }
+
+  spec left = catch_step - followed.steps.size
+  spec now = followed.now.without_trick()
+  prove hinted.now.without_trick().with_trick(move.trick) == hinted.now
+  search.one_vote_nearer(hinted.now.without_trick(), move, left + 1)
+  search.quickest_tells_the_ending(now, left)
+  prove every other: Size? {
+    if is_quickest(now, other) { other == left }
+  } by {
+    search.one_quickest(now, other, left)
+  }
 }

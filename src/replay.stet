@@ -3,7 +3,7 @@ part proofs/replay
 
 import ./chase { Chase }
 import ./race { Race, Step }
-import ./search { Move, best_move, can_catch, is_best_move, is_quickest, leads_to }
+import ./search { Move, best_move, can_catch, is_best_move, is_quickest, leads_to, one_quickest }
 
 // Why a step counts as a wrong turn: it put off the quickest catch by so many steps, or for good.
 pub type Mishap = delay(Int) | lost
@@ -74,6 +74,11 @@ pub spec fn is_only_loss(steps: [Step], index: Int) -> Bool {
     and every later in index + 1..steps.size { mishap(steps[later]) is none }
 }
 
+// Whether the vote was held while the chase was on, and knows the quickest catch that was left.
+pub spec fn is_well_judged(step: Step) -> Bool {
+  step.before.ending() is none and is_quickest(step.before.without_trick(), step.quickest_before)
+}
+
 pub type Replay {
   pub readonly steps: List<Step>,
   pub readonly at: Size = 0,  // the step that's shown
@@ -81,6 +86,7 @@ pub type Replay {
   pub readonly better: Move? = none,  // than the step that's shown, if the player has asked
 } where at < steps.size
   claim every method { @steps == old @steps }
+  claim every step in @steps { is_well_judged(step) }
 
   // A better move is only shown at a wrong turn, and is what a hint would have advised there.
   claim if @better is some(move) {
@@ -89,8 +95,11 @@ pub type Replay {
       and is_best_move(@steps[@at].before.without_trick(), move, fewest)
   }
 
+  claim every method { @at == old @at or @better is none }
+
 // Returns none if there's nothing to replay yet.
 pub fn Replay.new(steps: [Step]) -> Replay? {
+  proved require every step in steps { is_well_judged(step) }
   claim (result is none) == steps.is_empty()
   claim if result is some(film) {
     film.steps == steps and film.at == 0 and film.is_playing == not film.is_wrong_turn(0)

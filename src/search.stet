@@ -148,10 +148,15 @@ pub data Move { trick: Trick?, vote: Direction }
 // takes this many votes or fewer.
 pub spec fn begins_catch(chase: Chase, move: Move, steps: Int) -> Bool {
   ready = chase.with_trick(move.trick)
-  ready.trick == move.trick
-    and ready.ending() is none
-    and ready.after(move.vote).heading == move.vote
-    and can_catch(ready.after(move.vote), steps - 1)
+  ready.trick == move.trick and is_good_vote(ready, move.vote, steps)
+}
+
+pub spec fn is_good_vote(ready: Chase, vote: Direction, steps: Int) -> Bool {
+  opaque
+
+  ready.ending() is none
+    and ready.after(vote).heading == vote
+    and can_catch(ready.after(vote), steps - 1)
 }
 
 // The order that settles ties. This doesn't use `tricks`, so that the claims check it.
@@ -178,11 +183,19 @@ pub fn best_move(chase: Chase, steps: Size) -> Move? {
 
   if chase.ending() is not none { return none }
 
+  spec start = chase.without_trick()
+  proof some_move_begins_a_catch(start, steps)
+
   var ready = chase
   ready.drop_trick()
   if best_vote(ready, steps) is some(vote) { return Move { trick: none, vote } }
 
-  for trick in tricks {
+  for index, trick in tricks {
+    invariant ready.without_trick() == start
+    invariant every move: Move {
+      if begins_catch(start, move, steps) { move.rank() >= 4 * (index + 1) }
+    }
+
     if ready.prepare(trick) is none and best_vote(ready, steps) is some(vote) {
       return Move { trick, vote }
     }
@@ -193,6 +206,10 @@ pub fn best_move(chase: Chase, steps: Size) -> Move? {
 
 fn best_vote(ready: Chase, steps: Size) -> Direction? {
   proved require ready.ending() is none
+  claim if result is some(vote) { is_good_vote(ready, vote, steps) }
+  claim every other: Direction {
+    if is_good_vote(ready, other, steps) { result is some(vote) and Int(vote) <= Int(other) }
+  }
 
   for way in Direction.all {
     next = ready.after(way)

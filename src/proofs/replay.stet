@@ -6,14 +6,6 @@ spec fn quickest_at(race: Race, par: Size, count: Int) -> Size? {
   if 0 < count <= race.steps.size { race.steps[count - 1].quickest_after } else { par }
 }
 
-proof fn one_quickest(chase: Chase, one: Size?, other: Size?) {
-  require is_quickest(chase, one) and is_quickest(chase, other)
-  claim one == other
-
-  prove if one is some(fewest) { can_catch(chase, fewest) }
-  prove if other is some(fewest) { can_catch(chase, fewest) }
-}
-
 // A vote is one of the plays that the search tried, so it can't beat the quickest.
 proof fn no_vote_gains(race: Race, index: Size) {
   require index < race.steps.size

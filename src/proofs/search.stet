@@ -86,3 +86,83 @@ proof fn ignores_the_ready_trick(chase: Chase) {
     chase.with_trick(trick) == chase.without_trick().with_trick(trick)
   }
 }
+
+// Whatever vote begins a catch, a vote for the way that it took the body does just the same.
+proof fn some_vote_is_good(ready: Chase, next: Chase, steps: Int) {
+  require comes_of(ready, next) and can_catch(next, steps - 1)
+  claim is_good_vote(ready, next.heading, steps)
+
+  prove every lion: Direction {
+    if ready.after(lion) == next { ready.after(next.heading) == next }
+  } by {
+    same_way(ready, lion, next.heading)
+  }
+}
+
+proof fn some_move_begins_a_catch(chase: Chase, steps: Int) {
+  require chase.ending() is none
+  claim if can_catch(chase, steps) {
+    any move: Move { begins_catch(chase, move, steps) }
+  }
+
+  prove every next: Chase, trick: Trick? {
+    if comes_of(chase.with_trick(trick), next) and can_catch(next, steps - 1) {
+      begins_catch(chase, Move { trick: chase.with_trick(trick).trick, vote: next.heading }, steps)
+    }
+  } by {
+    some_vote_is_good(chase.with_trick(trick), next, steps)
+  }
+}
+
+proof fn more_votes_do_too(chase: Chase, steps: Int, more: Int) {
+  require can_catch(chase, steps) and steps <= more
+  claim can_catch(chase, more)
+  decreases max(steps, 0)
+
+  prove every next: Chase {
+    if steps > 0 and can_catch(next, steps - 1) { can_catch(next, more - 1) }
+  } by {
+    more_votes_do_too(next, steps - 1, more - 1)
+  }
+}
+
+// A move that begins the quickest catch brings it exactly one vote nearer.
+pub proof fn one_vote_nearer(chase: Chase, move: Move, fewest: Size) {
+  require is_quickest(chase, fewest) and begins_catch(chase, move, fewest)
+
+  spec ready = chase.with_trick(move.trick)
+  claim fewest > 0 and ready.ending() is none and is_quickest(ready.after(move.vote), fewest - 1)
+
+  prove ready.ending() is none
+  spec next = ready.after(move.vote)
+  prove comes_of(ready, next)
+  prove leads_to(chase, next)
+  prove can_catch(next, fewest - 1)
+  prove every steps: Int {
+    if can_catch(next, steps) { can_catch(chase, steps + 1) }
+  }
+
+  prove every steps: Int {
+    if fewest - 1 <= steps { can_catch(next, steps) }
+  } by {
+    more_votes_do_too(next, fewest - 1, steps)
+  }
+}
+
+pub proof fn quickest_tells_the_ending(chase: Chase, fewest: Size) {
+  require is_quickest(chase, fewest)
+  claim chase.ending() == if fewest == 0 { :caught } else { none }
+
+  prove can_catch(chase, fewest) and can_catch(chase, 0) == (fewest == 0)
+  prove every next: Chase {
+    if leads_to(chase, next) { chase.daylight > 0 }
+  }
+}
+
+pub proof fn one_quickest(chase: Chase, one: Size?, other: Size?) {
+  require is_quickest(chase, one) and is_quickest(chase, other)
+  claim one == other
+
+  prove if one is some(fewest) { can_catch(chase, fewest) }
+  prove if other is some(fewest) { can_catch(chase, fewest) }
+}
