@@ -191,7 +191,6 @@ pub fn best_move(chase: Chase, steps: Size) -> Move? {
   if best_vote(ready, steps) is some(vote) { return Move { trick: none, vote } }
 
   for index, trick in tricks {
-    invariant ready.without_trick() == start
     invariant every move: Move {
       if begins_catch(start, move, steps) { move.rank() >= 4 * (index + 1) }
     }

@@ -91,12 +91,6 @@ proof fn ignores_the_ready_trick(chase: Chase) {
 proof fn some_vote_is_good(ready: Chase, next: Chase, steps: Int) {
   require comes_of(ready, next) and can_catch(next, steps - 1)
   claim is_good_vote(ready, next.heading, steps)
-
-  prove every lion: Direction {
-    if ready.after(lion) == next { ready.after(next.heading) == next }
-  } by {
-    same_way(ready, lion, next.heading)
-  }
 }
 
 proof fn some_move_begins_a_catch(chase: Chase, steps: Int) {
@@ -154,9 +148,6 @@ pub proof fn quickest_tells_the_ending(chase: Chase, fewest: Size) {
   claim chase.ending() == if fewest == 0 { :caught } else { none }
 
   prove can_catch(chase, fewest) and can_catch(chase, 0) == (fewest == 0)
-  prove every next: Chase {
-    if leads_to(chase, next) { chase.daylight > 0 }
-  }
 }
 
 pub proof fn one_quickest(chase: Chase, one: Size?, other: Size?) {
