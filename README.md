@@ -18,20 +18,31 @@ It needs a UTF-8 terminal of at least 80 columns by 24 rows.
 | Arrows, or `h` `j` `k` `l` | Vote | ← → step, and ↑ ↓ jump between wrong turns |
 | `g`, `s` | Block the goat's or the serpent's view. Again to cancel | |
 | `r` | Aim a roar. Again for the next target, and then to cancel | |
+| `a` | Ask for a hint | On a wrong turn, show a better vote |
+| `u` | Take back the last vote, even after sunset or a catch | |
 | `p` | Watch the replay | Go back |
 | Space | | Play or stop |
 | Enter | Go on after a catch, or try again after sunset | Play on from just before this vote |
 | `n` | Start the garden again | |
 | Esc | Show the list of gardens | Go back |
 
-`?` shows the rules, and `q` quits.
+`?` shows the rules, where ← → turn the page, and `q` quits.
+
+A hint names a trick and a vote that begin the quickest catch, and the step of that catch. It gets
+the trick ready, but you may still choose otherwise. If no catch is left, `a` names the vote that
+lost the race, and `a` again goes back to just before it.
+
+Once `a` has shown you anything, the race is helped until you start afresh. `u` isn't help. The list
+shows your quickest helped catch in brackets, as in "16 (14)", if it beats your unhelped best or is
+the only one. Only an unhelped par earns the star.
 
 A race that you leave with a vote cast and no catch is marked "waiting" in the list, and Enter on
 its garden returns to it. It waits until you start another garden or quit.
 
 Alt and a letter can't be told from Esc and that letter, so the game reads them as those two keys.
 In a garden that shows the list, where your race waits. But the letter still counts: Alt-q quits,
-and in the replay or on the rules page Alt-n starts the garden again.
+and in the replay or on the rules page Alt-n starts the garden again. There Alt-a and Alt-u reach
+the garden too.
 
 ## What's proved
 These hold in any garden of 11 by 7 spots, and not just the eight in the game.
@@ -65,9 +76,24 @@ These hold in any garden of 11 by 7 spots, and not just the eight in the game.
 - **A race waits** exactly when it has a vote on record and no catch. Showing the list, moving
   through it and opening that garden again change nothing in the race. Opening any other garden
   starts afresh.
-- **A best** is set by a vote only if the tail is caught, and a slower catch never replaces it.
-  Choosing a garden or a trick, opening the replay and going back to a step leave the bests alone.
-- Working out a step, or the quickest catch, always ends, and never panics.
+- **A hint** is given exactly when a catch is still to be made. For as long as it's shown, its trick
+  is ready, and it names the true step of the quickest catch and a move that begins it. The body
+  will face the way of its vote. Ties go to no trick, then blocking Goat, then Serpent, then roaring
+  ↑ → ↓ ←, and then to voting ↑ → ↓ ←. Following it catches the tail if that was its step. If not,
+  the race is still on, and the next hint names the same step.
+- **"No catch is left"** is said only when that's true, and names the vote that lost the race. In a
+  garden that can be won, a lost race always has such a vote to name.
+- **Asking and going back** leave just the daylight and tricks that the votes on record would.
+  Asking casts no vote, and only goes back while its offer is shown.
+- **A better vote** is found at every wrong turn where you ask, and at no other step. It's the move
+  that a hint would have named there.
+- **Help.** Any hint, offer or better vote marks the race as helped, and nothing within that race
+  undoes it. Voting, choosing a trick and taking a vote back aren't help, and a fresh start has none.
+- **A best** is set only by the vote that catches the tail, and a slower catch never replaces it. It's
+  the helped best if the race was helped by then, and otherwise the unhelped one, and the other is
+  never touched. Choosing a garden or a trick, asking, opening the replay and going back leave the
+  bests alone.
+- Working out a step, or how soon the tail can be caught, always ends, and never panics.
 
 The proofs stop at the game's state. None covers a key or anything that's drawn. All but the last
 are about calls that return, so they don't rule out a panic.
@@ -80,7 +106,8 @@ are about calls that return, so they don't rule out a panic.
 - What each key does, even when several arrive together, and that the game waits in a small
   terminal. That includes which garden the list points at, the replay's timer and its stepping, and
   that the race stands still behind the other screens and looks the same on coming back to it.
-- That the first vote in garden 7, which has the most to search, takes under half a second.
+- That the first vote, hint and better vote in garden 7, which has the most to search, each take
+  under half a second.
 - All the drawing and wording. In random games, the arrows shown are the votes that are cast, every
   forecast comes true, and the replay shows each vote as the player saw it, and marks and counts the
   wrong turns. The replay's account of who won is tried on all 64 ballots, and the shapes on all
@@ -89,6 +116,6 @@ are about calls that return, so they don't rule out a panic.
   have no test.
 
 ## What's checked at run time
-Indexes and arithmetic that the compiler can't prove safe, and that the step to show or go back to
-is on record. The gardens' drawings are checked earlier: a stray mark, or anything but one chimera
-and one tail, fails the build.
+Indexes and arithmetic that the compiler can't prove safe, that the step to show or go back to is
+on record, and that a hint's search found a move. The gardens' drawings are checked earlier: a stray
+mark, or anything but one chimera and one tail, fails the build.
