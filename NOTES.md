@@ -1,7 +1,10 @@
 # Notes
 
 ## Open questions
-None.
+- Is playing on from a best's replay helped? The ticket doesn't say. To keep rule 13, it carries on
+  that catch's race, with any help that it had: see the last rule below.
+- Should Enter in a best's replay drop a race that waits in the same garden? It does, since only one
+  race is kept.
 
 ## Rules that must always hold
 1. Two matching votes always decide the step, and a three-way split always keeps me going straight.
@@ -20,6 +23,9 @@ None.
     that no catch is left only when that's true.
 12. Asking and going back always leave me just the daylight and tricks that the votes on record would.
 13. A helped catch never sets or changes my unhelped best.
+14. The replay from the list shows just the votes and tricks of that catch, whatever I've played since.
+15. It has exactly as many steps as the lowest best on that garden's line, and its last one catches
+    the tail.
 
 ## Other rules
 - A head looks only along the four straight lines from the chimera, even behind it, and sees past
@@ -49,14 +55,16 @@ None.
 - Starting the program and every key take under half a second, in every garden.
 - The replay stops at each wrong turn. Playing on from it gives back the daylight and tricks of that
   moment, and forgets the later steps.
-- Every garden is open from the start. Best catches last until you quit, and nothing is saved.
+- Every garden is open from the start. Bests and their replays last until you quit, and nothing is
+  saved.
 - While the terminal is smaller than 80 by 24, the game waits and only quitting works.
 - A race that's left for the list waits if it has a vote on record and no catch, even after sunset.
   Enter on its garden returns to it with its trick, its replay and any message on the screen. Any
   other race starts afresh and unhelped, even one with a trick ready or a hint shown, and so do `n`
   and Enter after sunset.
-- Only one race waits, and only until you quit. Starting another garden drops it, but moving through
-  the list or reading the rules doesn't.
+- Only one race waits, and only until you quit. Starting another garden drops it, and so does playing
+  on from any best's replay. Moving through the list, reading the rules or watching a best doesn't,
+  and `a` in a best's replay isn't help for the race that waits.
 - While a catch is possible, `a` names a trick and vote that begin the quickest one, and its step,
   counted from the race's start. It readies that trick in place of mine, or drops mine if it names
   none. It casts no vote and spends nothing.
@@ -77,3 +85,11 @@ None.
 - Each garden keeps its quickest unhelped and helped catches apart. The list adds the helped one in
   brackets if it's quicker or the only one, and then says "( ) with help". Only an unhelped par earns
   the star, but either kind counts toward "All caught!"
+- Each best belongs to the catch that set it, and a later one of its kind that only equals it doesn't
+  take its place. In the list, `p` replays the catch behind the lowest best on the line, which is the
+  unhelped one if they tie. With no catch in that garden, it does nothing.
+- A best's replay starts, looks and plays as it did from the catch screen. Esc or `p` returns to the
+  list, at the same garden. Enter plays on there from just before the vote that's shown, with the
+  earlier votes on record and no trick ready, and the best's replay stays whole.
+- Playing on from a best isn't starting afresh, even at its first step. It's helped if that catch
+  was, or if `a` has ever shown a better vote in its replay, from the list or from the catch screen.
