@@ -1,4 +1,5 @@
 // The state of the interface. This module knows nothing about the screen.
+import ./best { Best }
 import ./chase { Refusal, Trick }
 import ./grid { Direction }
 import ./levels { LevelIndex }
@@ -18,8 +19,8 @@ pub data App {
   refusal: Refusal? = none,       // why the last key did nothing
 
   // The quickest catch in each garden, without help and with it.
-  best: [Size?; levels.count] = [none; levels.count],
-  helped_best: [Size?; levels.count] = [none; levels.count],
+  best: [Best?; levels.count] = [none; levels.count],
+  helped_best: [Best?; levels.count] = [none; levels.count],
 }
 
 pub fn App.new() -> App { App { level: 0, race: Race(levels.starts[0]) } }
@@ -165,16 +166,16 @@ pub fn App.vote(edit self, direction: Direction) {
     @race == old @race
   }
 
-  // Only a catch sets a best, only of its own kind in its own garden, and a slower one never
-  // replaces it.
+  // Only a catch sets a best, only of its own kind in its own garden, and only a quicker one
+  // replaces it. The best keeps the very race that set it.
   claim every level: LevelIndex, is_helped: Bool {
     (taken, earlier) = (@race.steps.size, (old self).best_in(level, is_helped))
     is_catch = (old @race).now.ending() is none and @race.now.ending() == :caught
     if is_catch
         and level == @level
         and is_helped == (old @race).is_helped
-        and not (earlier is some(best) and best <= taken) {
-      @best_in(level, is_helped) == taken
+        and not (earlier is some(best) and best.race.steps.size <= taken) {
+      @best_in(level, is_helped) is some(kept) and kept.race == @race
     } else {
       @best_in(level, is_helped) == earlier
     }
@@ -188,13 +189,12 @@ pub fn App.vote(edit self, direction: Direction) {
 
   @race.vote(direction)
   if @race.now.ending() == :caught {
-    steps = @race.steps.size
     edit best = if @race.is_catch_helped() { @helped_best[@level] } else { @best[@level] }
-    best = min(best else steps, steps)
+    if not (best is some(held) and held.score() <= @race.steps.size) { best = Best(@race) }
   }
 }
 
-pub spec fn App.best_in(self, level: LevelIndex, is_helped: Bool) -> Size? {
+pub spec fn App.best_in(self, level: LevelIndex, is_helped: Bool) -> Best? {
   if is_helped { @helped_best[level] } else { @best[level] }
 }
 

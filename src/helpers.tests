@@ -1,15 +1,28 @@
 // Sets up small chases, solves them the slow way, and reads back what was drawn.
 import extra/tui { Frame, Style }
+import ./best { Best }
 import ./chase { Allowance, Chase, Trick }
 import ./garden { Plan, Tile }
 import ./grid { Direction }
 import ./neighbors { Neighbor }
+import ./race { Race }
 import ./search { Move }
 
 pub fn chase_in(drawing: Str, trick: Trick? = none) -> Chase {
   var chase = Chase(Plan(drawing), 9, Allowance { blocks: 1, roars: 1 })
   if trick is some(chosen) { expect chase.prepare(chosen) is none }
   chase
+}
+
+// A catch in so many steps, of which all but the last two bump into the wall.
+pub fn best_of(steps: Size) -> Best {
+  var race = Race(Chase(Plan("d^wT"), steps))
+  for index in 0..steps {
+    race.vote(if index < steps - 2 { :north } else { :east })
+  }
+
+  expect race.steps.size == steps and race.now.ending() == :caught
+  Best(race)
 }
 
 // A garden for tests to draw at random, which is small enough to search in full at every vote.

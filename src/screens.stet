@@ -44,14 +44,14 @@ fn draw_lines(edit frame: Frame, column: Int, top: Int, text: Str, style: Style)
 
 // The list leaves out a helped best unless it's quicker than the unhelped one, or there's no other.
 fn listed_helped_best(app: App, level: LevelIndex) -> Size? {
-  helped = try app.helped_best[level]
-  if app.best[level] is some(unhelped) and unhelped <= helped { none } else { helped }
+  helped = try app.helped_best[level]?.score()
+  if app.best[level] is some(unhelped) and unhelped.score() <= helped { none } else { helped }
 }
 
 fn draw_garden_list(edit frame: Frame, app: App, left: Int, top: Int) {
   frame.put(left + 28, top, "par  best", ink(palette.faint))
   for index, level in levels.all {
-    var best: Text = match app.best[index] {
+    var best: Text = match app.best[index]?.score() {
       some(steps) => if steps == level.par { "{steps} *" } else { "{steps}" }
       none => "-"
     }
@@ -73,7 +73,7 @@ fn draw_garden_list(edit frame: Frame, app: App, left: Int, top: Int) {
   }
 
   catches = List.filled_by(levels.count, level => app.best[level] else app.helped_best[level])
-  if catches.all(steps => steps is not none) {
+  if catches.all(best => best is not none) {
     frame.put(
       left + 5,
       top + levels.count + 2,

@@ -1,6 +1,6 @@
 import ./chase { Trick }
 import ./grid { Direction }
-import ./helpers { SmallGarden, arrow, chase_in, fewest_steps, line_at, style_at, text_at }
+import ./helpers { SmallGarden, arrow, best_of, chase_in, fewest_steps, line_at, style_at, text_at }
 import ./race { Race, Step }
 import ./replay { Mishap }
 
@@ -164,7 +164,9 @@ test "a garden shows its own tip, and a catch its own steps and par" {
 }
 
 test "the title page has each garden's own best, and stars only those at par" {
-  screen = draw(App { ..App.new(), best: [11, none, 12, none, none, none, none, none] }).text()
+  var app = App.new()
+  (app.best[0], app.best[2]) = (best_of(11), best_of(12))
+  screen = draw(app).text()
   expect screen.contains(
     each("Garden      10  11\n", "Walk           10  -\n", "Court       12  12 *\n")
   )
@@ -174,7 +176,8 @@ test "the title page has each garden's own best, and stars only those at par" {
 // Returns what the list says after the first garden's par, and whether it explains the brackets.
 fn listed(best: Size?, helped_best: Size?) -> (Text, Bool) {
   var app = App.new()
-  (app.best[0], app.helped_best[0]) = (best, helped_best)
+  app.best[0] = best.map(steps => best_of(steps))
+  app.helped_best[0] = helped_best.map(steps => best_of(steps))
   (line_at(draw(app), 64, 8), draw(app).text().contains("( ) with help"))
 }
 

@@ -1,7 +1,8 @@
 // A Session runs the view with no terminal.
+import ./best { Best }
 import ./chase { Allowance, Chase }
 import ./garden { Plan }
-import ./helpers { fewest_steps }
+import ./helpers { best_of, fewest_steps }
 import ./levels { LevelIndex }
 import ./pages { RulesPage }
 import ./race { Race }
@@ -406,12 +407,20 @@ test "the list shows a garden's best, whether or not a race waits there" {
 
 test "the title page keeps each garden's quickest catch" {
   var app = App.new()
-  app.best[0] = each(10, 12)
+  app.best[0] = best_of(each(10, 12))
   expect type_keys(edit app, "\r{first_win}{escape}").contains("10  10 *")
 
-  var slower = App { ..app_in(">...T"), best: [3; levels.count] }
+  var slower = App { ..app_in(">...T"), best: [best_of(3); levels.count] }
   _ = type_keys(edit slower, "llll")
-  expect slower.race.now.ending() == :caught and slower.best[0] == 3
+  expect slower.race.now.ending() == :caught and slower.best[0] == best_of(3)
+}
+
+test "a catch that only equals a best of its kind doesn't take its place" {
+  help = each("", "a g")
+  var app = garden_after(2, "{help} sl l l l j k k k k l")
+  first = app.race
+  expect type_keys(edit app, "n{help}gllkklljjll").contains("That took 10 steps")
+  expect (app.best[1] else app.helped_best[1])?.race == first
 }
 
 test "the whole game can be played through at par" {
@@ -427,7 +436,7 @@ test "the whole game can be played through at par" {
   ]
   var app = App.new()
   expect type_keys(edit app, "\r{wins.join("\r")}\r").contains("All caught!")
-  for index, level in levels.all { expect app.best[index] == level.par }
+  for index, level in levels.all { expect app.best[index]?.score() == level.par }
 }
 
 test "the race waits while the rules are shown" {
@@ -670,11 +679,11 @@ test "waiting or going back doesn't undo help, and starting afresh does" {
 
 test "each kind of best only gives way to a quicker catch of its own kind" {
   var app = garden_after(4, "a s {slow_win}")
-  expect (app.best[3], app.helped_best[3]) == (none, 16)
+  expect (app.best[3]?.score(), app.helped_best[3]?.score()) == (none, 16)
   _ = type_keys(edit app, "n")
   _ = follow_hints(edit app, 14)
   _ = type_keys(edit app, "nas{slow_win}n{slow_win}")
-  expect (app.best[3], app.helped_best[3]) == (16, 14)
+  expect (app.best[3]?.score(), app.helped_best[3]?.score()) == (16, 14)
 }
 
 test "the hints win every garden at par, which counts as all caught but earns no star" {
@@ -736,7 +745,7 @@ test "only a catch changes a best, and the race waits behind the other screens" 
   level: LevelIndex,
   presses: [Press; 24],
 ) {
-  var app = App { ..App.new(), best: [99; levels.count] }
+  var app = App { ..App.new(), best: [best_of(99); levels.count] }
   app.enter(level)
   for press in presses {
     before = app
@@ -745,7 +754,9 @@ test "only a catch changes a best, and the race waits behind the other screens" 
     var best = copy before.best, helped_best = copy before.helped_best
     if before.race.now.ending() is none and app.race.now.ending() == :caught {
       edit kind = if before.race.is_helped { helped_best } else { best }
-      kind[before.level] = min(kind[before.level] else 99, app.race.steps.size)
+      if app.race.steps.size < (kind[before.level]?.score() else 99) {
+        kind[before.level] = Best(app.race)
+      }
     }
 
     expect app.best == best and app.helped_best == helped_best

@@ -1,0 +1,15 @@
+// The catch that set a best, kept whole so that it can be watched again.
+import ./race { Race }
+
+pub type Best { pub readonly race: Race }
+  // Its last step catches the tail.
+  claim @race.steps.last() is some(last) and last.after.chimera == last.after.tail
+
+pub fn Best.new(race: Race) -> Best {
+  proved require not race.steps.is_empty() and race.now.ending() == :caught
+  claim result.race == race
+
+  Best { race }
+}
+
+pub fn Best.score(self) -> Size { @race.steps.size }
