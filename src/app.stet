@@ -8,7 +8,11 @@ import ./pages { RulesPage }
 import ./race { Race }
 import ./replay { Replay }
 
-pub type Screen = title | race | replay(Replay)
+pub type Screen =
+  | title
+  | race
+  | replay(Replay)
+  | best_replay(Replay)  // of the selected garden's lowest best
 
 pub data App {
   screen: Screen = :title,
@@ -27,6 +31,16 @@ pub fn App.new() -> App { App { level: 0, race: Race(levels.starts[0]) } }
 
 pub spec fn App.has_bests_of(self, earlier: App) -> Bool {
   @best == earlier.best and @helped_best == earlier.helped_best
+}
+
+// The quicker of a garden's two bests, or the unhelped one if they tie.
+pub fn App.lowest_best(self, level: LevelIndex) -> Best? {
+  helped = @helped_best[level] else return @best[level]
+  if @best[level] is some(unhelped) and unhelped.score() <= helped.score() {
+    unhelped
+  } else {
+    helped
+  }
 }
 
 // Moves up or down the title page's list of gardens, which wraps around.
@@ -109,6 +123,15 @@ pub fn App.watch_replay(edit self) {
   if Replay(@race.steps) is some(film) { @screen = :replay(film) }
 }
 
+pub fn App.watch_best(edit self) {
+  best = @lowest_best(@selected) else return
+  if Replay(best.race.steps) is some(film) { @screen = :best_replay(film) }
+}
+
+pub fn App.close_replay(edit self) {
+  @screen = if @screen is :best_replay(_) { :title } else { :race }
+}
+
 // Leaves the replay, to hold the vote that it was showing over again.
 pub fn App.take_over(edit self) {
   claim @level == old @level and @has_bests_of(old self)
@@ -153,6 +176,8 @@ pub fn App.ask_in_replay(edit self) {
   if edit @screen is :replay(film) {
     film.ask()
     if film.better is not none { @race.mark_helped() }
+  } else if edit @screen is :best_replay(film) {
+    film.ask()
   }
 }
 

@@ -15,8 +15,9 @@ pub fn chase_in(drawing: Str, trick: Trick? = none) -> Chase {
 }
 
 // A catch in so many steps, of which all but the last two bump into the wall.
-pub fn best_of(steps: Size) -> Best {
+pub fn best_of(steps: Size, is_helped: Bool = false) -> Best {
   var race = Race(Chase(Plan("d^wT"), steps))
+  if is_helped { race.mark_helped() }
   for index in 0..steps {
     race.vote(if index < steps - 2 { :north } else { :east })
   }

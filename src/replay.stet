@@ -111,6 +111,9 @@ pub fn Replay.new(steps: [Step]) -> Replay? {
 
 pub fn Replay.step(self) -> Step { @steps[@at] }
 
+// The steps of daylight that the race began with.
+pub fn Replay.day(self) -> Size { @steps[0].before.daylight }
+
 pub spec fn Replay.is_wrong_turn(self, index: Int) -> Bool {
   @steps.get(index) is some(step) and mishap(step) is not none
 }

@@ -44,8 +44,8 @@ fn draw_lines(edit frame: Frame, column: Int, top: Int, text: Str, style: Style)
 
 // The list leaves out a helped best unless it's quicker than the unhelped one, or there's no other.
 fn listed_helped_best(app: App, level: LevelIndex) -> Size? {
-  helped = try app.helped_best[level]?.score()
-  if app.best[level] is some(unhelped) and unhelped.score() <= helped { none } else { helped }
+  lowest = try app.lowest_best(level)
+  if lowest.race.is_catch_helped() { lowest.score() } else { none }
 }
 
 fn draw_garden_list(edit frame: Frame, app: App, left: Int, top: Int) {
@@ -99,6 +99,7 @@ fn title(app: App) -> Frame {
   draw_keys(edit frame, [
     ("↑↓", "choose a garden"),
     ("Enter", "play"),
+    ("p", "replay best"),
     ("?", "rules"),
     ("q", "quit"),
   ])
@@ -118,15 +119,10 @@ fn rules(page: RulesPage) -> Frame {
   frame
 }
 
-// The sky, the garden and the heads, at one moment of the app's race.
-fn scene(app: App, chase: Chase) -> Frame {
+// The sky, the garden and the heads, at one moment of a race.
+fn scene(level: LevelIndex, day: Size, chase: Chase) -> Frame {
   var frame = blank((columns, rows))
-  sky.draw(
-    edit frame,
-    "{app.level + 1}. {levels.all[app.level].name}",
-    chase.daylight,
-    app.race.day(),
-  )
+  sky.draw(edit frame, "{level + 1}. {levels.all[level].name}", chase.daylight, day)
   board.draw(edit frame, chase)
   panel.draw_heads(edit frame, chase)
   frame
@@ -140,7 +136,7 @@ fn draw_advice(edit frame: Frame, app: App) {
 
 fn play(app: App) -> Frame {
   now = app.race.now
-  var frame = scene(app, now)
+  var frame = scene(app.level, app.race.day(), now)
   panel.draw_forecast(edit frame, now)
   if app.race.steps.last() is some(step) {
     frame.put(1, report_row, words.report(step), ink(palette.cream))
@@ -170,7 +166,7 @@ fn play(app: App) -> Frame {
 }
 
 fn outcome(app: App, ending: Ending) -> Frame {
-  var frame = scene(app, app.race.now)
+  var frame = scene(app.level, app.race.day(), app.race.now)
   match ending {
     :caught => {
       frame.put(1, report_row, "Caught it! All three heads take the credit.", bold(gold))
@@ -219,9 +215,9 @@ fn draw_timeline(edit frame: Frame, film: Replay, row: Int) {
   frame.put(2 * film.at + 2, row, "]", bold(gold))
 }
 
-fn playback(app: App, film: Replay) -> Frame {
+fn playback(level: LevelIndex, film: Replay) -> Frame {
   step = film.step()
-  var frame = scene(app, step.before)
+  var frame = scene(level, film.day(), step.before)
   panel.draw_ballot(edit frame, step)
 
   position = "Replay {film.at + 1} of {film.steps.size}."
@@ -261,6 +257,7 @@ pub fn draw(app: App) -> Frame {
   match app.screen {
     :title => title(app)
     :race => if app.race.now.ending() is some(ending) { outcome(app, ending) } else { play(app) }
-    :replay(film) => playback(app, film)
+    :replay(film) => playback(app.level, film)
+    :best_replay(film) => playback(app.selected, film)
   }
 }

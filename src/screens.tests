@@ -177,7 +177,7 @@ test "the title page has each garden's own best, and stars only those at par" {
 fn listed(best: Size?, helped_best: Size?) -> (Text, Bool) {
   var app = App.new()
   app.best[0] = best.map(steps => best_of(steps))
-  app.helped_best[0] = helped_best.map(steps => best_of(steps))
+  app.helped_best[0] = helped_best.map(steps => best_of(steps, is_helped: true))
   (line_at(draw(app), 64, 8), draw(app).text().contains("( ) with help"))
 }
 

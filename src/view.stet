@@ -28,6 +28,7 @@ fn pressed_direction() -> Direction? {
 fn handle_title_keys(edit app: App) {
   if pressed_direction() is some(direction) { app.browse(direction.dy) }
   if ui.is_pressed(:enter) { app.open_selected() }
+  if ui.is_pressed(:char('p')) { app.watch_best() }
 }
 
 fn handle_race_keys(edit app: App) {
@@ -79,11 +80,11 @@ fn handle_keys(edit app: App) {
   match edit app.screen {
     :title => handle_title_keys(edit app)
     :race => handle_race_keys(edit app)
-    :replay(film) => {
+    :replay(film) | :best_replay(film) => {
       handle_replay_keys(edit film)
       if ui.is_pressed(:char('a')) { app.ask_in_replay() }
-      if ui.is_pressed(:escape) or ui.is_pressed(:char('p')) { app.screen = :race }
-      if ui.is_pressed(:enter) { app.take_over() }
+      if ui.is_pressed(:escape) or ui.is_pressed(:char('p')) { app.close_replay() }
+      if app.screen is :replay(_) and ui.is_pressed(:enter) { app.take_over() }
     }
   }
 }

@@ -1,4 +1,5 @@
 // A Session runs the view with no terminal.
+import extra/tui { Frame }
 import ./best { Best }
 import ./chase { Allowance, Chase }
 import ./garden { Plan }
@@ -771,8 +772,10 @@ test "only a catch changes a best, and the race waits behind the other screens" 
 test "leaving a race for the list and coming back changes nothing in it" (
   level: LevelIndex,
   presses: [(Press, Press); 12],
+  has_bests: Bool,
 ) {
   var app = App.new()
+  if has_bests { app.best = [best_of(3); levels.count] }
   app.enter(level)
   for (press, stray) in presses {
     screen = type_keys(edit app, press.key)
@@ -786,7 +789,10 @@ test "leaving a race for the list and coming back changes nothing in it" (
 
     // Any key but Enter can be pressed at the list. Then the player finds the garden again.
     var list = type_keys(edit app, "{escape}{if stray == :enter { "" } else { stray.key }}")
-    if app.rules_page is not none { list = type_keys(edit app, escape) }
+    if app.rules_page is not none or app.screen is :best_replay(_) {
+      list = type_keys(edit app, escape)
+    }
+
     expect waiting_on(list) == [number]
     while not list.contains("> {number}.") { list = type_keys(edit app, down) }
     expect type_keys(edit app, "\r") == screen and app.race == race
@@ -837,4 +843,92 @@ test "the arrows on the screen are the votes that are cast" (
     expect screen.contains("Goat {words.arrow(step.ballot.goat)}")
     expect screen.contains("Serpent {words.arrow(step.ballot.serpent)}")
   }
+}
+
+test "p in the list does nothing unless that garden has a catch" {
+  expect screen_after(App.new(), "").contains("p replay best")
+  expect screen_after(App.new(), "p") == screen_after(App.new(), "")
+
+  app = garden_after(1, "{first_win} {escape} {down}")
+  expect screen_after(app, "p") == screen_after(app, "")
+}
+
+// Types the keys, and returns what's drawn then and at each beat of the replay, with its colors.
+fn frames_after(edit app: App, keys: Str, count: Size) -> List<Frame> {
+  var session = ui.Session.new((80, 24))
+  session.send_keys(keys, uses_alt: false)
+  List.filled_by(count, _ => {
+    frame = session.render((edit provider) => with ui.View = edit provider { show(edit app) })
+    session.advance(replay_pace)
+    frame
+  })
+}
+
+test "a best's replay plays by itself to the catch, and Esc or p returns to the list" {
+  var app = garden_after(1, "{first_win} {escape} {down} p {up}")
+  for index, frame in frames_after(edit app, "p", 10) {
+    expect frame.text().contains("Replay {index + 1} of 10.")
+    expect frame.text().contains("onto the tail!") == (index == 9)
+  }
+
+  expect type_keys(edit app, each("p", escape)).contains("> 1. The Kitchen Garden      10  10 *\n")
+}
+
+// The list points at garden 4, while the latest race is in garden 5.
+fn list_after_slow_win() -> App { garden_after(4, "{slow_win} \r {escape} {up}") }
+
+test "a best's replay outlasts its race, and waits behind the rules" {
+  var app = list_after_slow_win()
+  opened = type_keys(edit app, "p")
+  for text in [
+    "4. The Sunken Terrace",
+    "Sunset in 18 steps",
+    "Replay 1 of 16. Wrong turn: it cost 2 steps.",
+    "Lion and Serpent outvoted Goat: →",
+    "Space play",
+  ] {
+    expect opened.contains(text)
+  }
+
+  expect type_keys(edit app, "?{escape}") == opened
+  expect type_keys(edit app, escape).contains("> 4. The Sunken Terrace      14  16\n")
+}
+
+test "a best's replay looks and plays as it did from the catch screen" (presses: [Press; 8]) {
+  var caught = garden_after(4, slow_win), listed = list_after_slow_win()
+  staying = presses.filter(press => press is not :replay | :escape | :enter)
+  for press in [Press.replay] + staying {
+    expect frames_after(edit listed, press.key, 2).map(frame => frame.runs())
+      == frames_after(edit caught, press.key, 2).map(frame => frame.runs())
+  }
+}
+
+test "of two equal catches, the list replays the first" {
+  expect screen_after(garden_after(2, "sl l l l j k k k k l n gl l k k l l j j l l {escape}"), "p")
+    .contains(each("Replay 1 of 10.", "Lion blocks Serpent's view.", "[→]→ → → ↓ ↑ ↑ ↑ ↑ →\n"))
+}
+
+// This is as quick as `first_win`, but the lion is outvoted on its second step.
+const outvoted_win = "jkkkjllllk"
+
+test "of an equal helped and unhelped best, the list replays the unhelped one" {
+  keys = each("{outvoted_win} n a {first_win}", "a {first_win} n {outvoted_win}")
+  expect screen_after(garden_after(1, keys), "{escape}p{right}").contains("outvoted Lion: ↓")
+}
+
+test "the list replays a helped catch if it's the only one" {
+  expect screen_after(garden_after(1, "a {first_win}"), "{escape}p").contains("Replay 1 of 10.")
+}
+
+test "a shows a better vote in a best's replay" {
+  expect screen_after(list_after_slow_win(), "pa").contains("Better: block Serpent and vote ←.")
+}
+
+test "watching a best, and even asking there, changes nothing in the race that waits" {
+  (start, to_best, back) = each(("n", "", ""), ("\r", up, down))
+  var app = garden_after(4, "{slow_win} {start} l l {each("r", "rl r", "a")}")
+  (screen, before) = (type_keys(edit app, ""), app)
+  expect type_keys(edit app, "{escape}{to_best}pa").contains("Better:")
+  expect waiting_on(type_keys(edit app, "{right}{escape}")) == [before.level + 1]
+  expect type_keys(edit app, "{back}\r") == screen and app.race == before.race
 }
