@@ -132,14 +132,22 @@ pub fn App.close_replay(edit self) {
   @screen = if @screen is :best_replay(_) { :title } else { :race }
 }
 
-// Leaves the replay, to hold the vote that it was showing over again.
+// Leaves the replay, to hold the vote that it was showing over again. From a best's replay, that's
+// in a copy of its race, which takes the place of any that was waiting.
 pub fn App.take_over(edit self) {
-  claim @level == old @level and @has_bests_of(old self)
+  claim @level == if old @screen is :best_replay(_) { old @selected } else { old @level }
+  claim @has_bests_of(old self)
   claim if old @screen is :replay(film) and film.steps == (old @race).steps {
     @race.now == film.steps[film.at].before.without_trick() and @race.steps == film.steps[..film.at]
   }
 
-  if @screen is :replay(film) { @race.rewind(film.at) }
+  if @screen is :best_replay(_) {
+    best = @lowest_best(@selected) else panic("the replay has no best behind it")
+    @level = @selected
+    @race = best.race
+  }
+
+  if @screen is :replay(film) | :best_replay(film) { @race.rewind(film.at) }
   @screen = :race
   @refusal = none
 }

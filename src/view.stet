@@ -84,7 +84,7 @@ fn handle_keys(edit app: App) {
       handle_replay_keys(edit film)
       if ui.is_pressed(:char('a')) { app.ask_in_replay() }
       if ui.is_pressed(:escape) or ui.is_pressed(:char('p')) { app.close_replay() }
-      if app.screen is :replay(_) and ui.is_pressed(:enter) { app.take_over() }
+      if ui.is_pressed(:enter) { app.take_over() }
     }
   }
 }

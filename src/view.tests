@@ -234,6 +234,7 @@ test "a wasted block loses the race, and no vote after it is blamed" {
 }
 
 const slow_win = "l sh h k k rk k k k h h h j j j l"
+const quick_win = "shkkrkkkkhhhjjjl"
 
 test "a slower win is put down to the vote that cost the steps" {
   app = garden_after(4, slow_win)
@@ -639,7 +640,6 @@ test "a pauses the replay at a wrong turn, and does nothing at another step" {
 
 test "help after a catch leaves that catch alone, but the race's next one is helped" {
   var app = garden_after(4, slow_win)
-  quick_win = "shkkrkkkkhhhjjjl"
   caught = type_keys(edit app, "")
   expect caught.contains("That took 16 steps, and par is 14.")
   expect type_keys(edit app, "apa{right}{left}{escape}{each("", "l")}") == caught
@@ -931,4 +931,48 @@ test "watching a best, and even asking there, changes nothing in the race that w
   expect type_keys(edit app, "{escape}{to_best}pa").contains("Better:")
   expect waiting_on(type_keys(edit app, "{right}{escape}")) == [before.level + 1]
   expect type_keys(edit app, "{back}\r") == screen and app.race == before.race
+}
+
+test "Enter in a best's replay plays on in that garden, and a quicker catch takes its place" {
+  var app = list_after_slow_win()
+  expect type_keys(edit app, "p\r") == screen_after(garden_after(4, ""), "")
+  expect type_keys(edit app, quick_win).contains("That took 14 steps, and par is 14.")
+  expect type_keys(edit app, "\r") == screen_after(garden_after(5, ""), "")
+  expect type_keys(edit app, "{escape}{up}").contains("Terrace      14  14 *\n")
+  expect type_keys(edit app, "p").contains(each("Replay 1 of 14.", "Lion blocks Serpent's view."))
+}
+
+test "playing on from a best has the earlier votes on record, and leaves its replay whole" {
+  var app = garden_after(5, "l l rrj j j j gj j l l k k l l gk k \r {escape} {up}")
+  expect type_keys(edit app, "p{right.repeat(6)}").contains("Replay 7 of 16.")
+  resumed = type_keys(edit app, "\r")
+  for text in ["5. The Orangery", "Sunset in 14 steps", "2 blocks", "0 roars"] {
+    expect resumed.contains(text)
+  }
+
+  expect app.race.now.trick is none
+  expect type_keys(edit app, "p").contains("Replay 1 of 6.")
+  undone = type_keys(edit app, "{escape}uuuu")
+  expect undone.contains("Sunset in 18 steps") and undone.contains("1 roar")
+  expect type_keys(edit app, "n{escape}p").contains("Replay 1 of 16.")
+  expect type_keys(edit app, "{right}{right}").contains("Lion roars a peacock over the wall.")
+}
+
+test "playing on from a best drops the race that was waiting, and can wait in its turn" {
+  var app = garden_after(4, "{slow_win} {each("\r l {escape} {up}", "n k {escape}")}")
+  resumed = type_keys(edit app, "p{right}\r")
+  expect app.race == garden_after(4, "l").race
+  expect waiting_on(type_keys(edit app, escape)) == [4]
+  expect type_keys(edit app, "\r") == resumed
+}
+
+test "playing on from a helped catch is helped, even from before the help came" {
+  app = garden_after(1, "j j l l a j j l l l k n {escape}")
+  expect screen_after(app, "p\r{first_win}{escape}").contains("10  - (10)\n")
+}
+
+test "playing on from an unhelped catch takes no help from a later race" {
+  app = garden_after(4, "{slow_win} n {each("a h", "l p a p")} {escape}")
+  expect app.race.is_helped
+  expect screen_after(app, "p\r{quick_win}").contains("That took 14 steps, and par is 14.")
 }
