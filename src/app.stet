@@ -43,6 +43,11 @@ pub fn App.lowest_best(self, level: LevelIndex) -> Best? {
   }
 }
 
+// The garden of the race or the replay that's on the screen.
+pub fn App.shown_level(self) -> LevelIndex {
+  if @screen is :best_replay(_) { @selected } else { @level }
+}
+
 // Moves up or down the title page's list of gardens, which wraps around.
 pub fn App.browse(edit self, by: Int) {
   claim self == App { ..old self, selected: @selected }
@@ -176,16 +181,18 @@ pub fn App.ask(edit self) {
 }
 
 pub fn App.ask_in_replay(edit self) {
-  claim self == App { ..old self, screen: @screen, race: @race }
+  claim self == App { ..old self, screen: @screen, race: @race, best: @best }
   claim @race.now == (old @race).now and @race.steps == (old @race).steps
   claim @race.is_helped
     == ((old @race).is_helped or (@screen is :replay(film) and film.better is not none))
 
-  if edit @screen is :replay(film) {
-    film.ask()
-    if film.better is not none { @race.mark_helped() }
-  } else if edit @screen is :best_replay(film) {
-    film.ask()
+  if edit @screen is :replay(film) | :best_replay(film) { film.ask() }
+  if @screen is :replay(film) | :best_replay(film) and film.better is not none {
+    if @screen is :replay(_) { @race.mark_helped() }
+
+    // The best has to remember too, or opening its replay again would shake off the help.
+    level = @shown_level()
+    if edit @best[level] is some(best) and best.race.steps == film.steps { best.mark_helped() }
   }
 }
 

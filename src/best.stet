@@ -13,3 +13,6 @@ pub fn Best.new(race: Race) -> Best {
 }
 
 pub fn Best.score(self) -> Size { @race.steps.size }
+
+// The catch still counts as it did, but playing on from it will be helped.
+pub fn Best.mark_helped(edit self) { @race.mark_helped() }

@@ -257,7 +257,6 @@ pub fn draw(app: App) -> Frame {
   match app.screen {
     :title => title(app)
     :race => if app.race.now.ending() is some(ending) { outcome(app, ending) } else { play(app) }
-    :replay(film) => playback(app.level, film)
-    :best_replay(film) => playback(app.selected, film)
+    :replay(film) | :best_replay(film) => playback(app.shown_level(), film)
   }
 }

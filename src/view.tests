@@ -760,6 +760,11 @@ test "only a catch changes a best, and the race waits behind the other screens" 
       }
     }
 
+    if app.screen is :replay(film) | :best_replay(film) and film.better is not none {
+      shown = if app.screen is :replay(_) { app.level } else { app.selected }
+      if edit best[shown] is some(kept) and kept.race.steps == film.steps { kept.mark_helped() }
+    }
+
     expect app.best == best and app.helped_best == helped_best
     if before.rules_page is not none or (before.screen is not :race and press != :enter) {
       var race = copy before.race
@@ -975,4 +980,32 @@ test "playing on from an unhelped catch takes no help from a later race" {
   app = garden_after(4, "{slow_win} n {each("a h", "l p a p")} {escape}")
   expect app.race.is_helped
   expect screen_after(app, "p\r{quick_win}").contains("That took 14 steps, and par is 14.")
+}
+
+test "a better vote in a catch's replay makes playing on helped, and leaves that best as it was" {
+  app = garden_after(4, slow_win)
+  asked = each("{escape}pa", "{escape}pa{right}{left}", "{escape}papp", "pa{escape}{escape}p")
+  expect screen_after(app, "{asked}{escape}").contains("Terrace      14  16\n")
+  expect screen_after(app, "{asked}\r{quick_win}{escape}").contains("Terrace      14  16 (14)\n")
+  expect screen_after(app, "{asked}\rn{quick_win}{escape}").contains("Terrace      14  14 *\n")
+}
+
+test "an a that shows nothing in a best's replay isn't help" {
+  expect screen_after(list_after_slow_win(), "p{right}a{left}\r{quick_win}")
+    .contains("That took 14 steps, and par is 14.")
+}
+
+test "the list replays the lowest best on the line, as each kind overtakes the other" {
+  var app = garden_after(1, "j k k k j l j l l l k k {escape}")
+  for frame in frames_after(edit app, "p", 9)[6..] {
+    expect frame.text().contains("Replay 7 of 12. Wrong turn: it cost 2 steps.")
+  }
+
+  expect type_keys(edit app, "a").contains("Better: vote →.")
+  expect type_keys(edit app, "{escape}\ra{first_win}{escape}").contains("10  12 (10)\n")
+  helped = type_keys(edit app, "p{right}")
+  expect helped.contains("Replay 2 of 10.") and helped.contains("All three agreed: ↓")
+  expect type_keys(edit app, "{escape}\r{outvoted_win}{escape}").contains("10  10 *\n")
+  expect type_keys(edit app, "p{right}")
+    .contains(each("Replay 2 of 10.", "Goat and Serpent outvoted Lion: ↓"))
 }
