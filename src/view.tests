@@ -1009,3 +1009,50 @@ test "the list replays the lowest best on the line, as each kind overtakes the o
   expect type_keys(edit app, "p{right}")
     .contains(each("Replay 2 of 10.", "Goat and Serpent outvoted Lion: ↓"))
 }
+
+// Ways to win the first two gardens.
+table Win    | level: LevelIndex | keys: Str {
+  agreed     | 0                 | first_win
+  outvoted   | 0                 | outvoted_win
+  slow       | 0                 | "jkkkjljlllkk"
+  slowest    | 0                 | "jkkkjljjlkkkkk"
+  by_goat    | 1                 | "gllkklljjll"
+  by_serpent | 1                 | "slllljkkkkl"
+}
+
+// Types one key at a time, and adds each catch to its garden's list.
+fn log_catches(edit app: App, keys: Str, edit catches: [List<Race>]) {
+  for key in keys.chars {
+    was_on = app.race.now.ending() is none
+    _ = type_keys(edit app, "{key}")
+    if was_on and app.race.now.ending() == :caught { catches[app.level].push(app.race) }
+  }
+}
+
+test "whatever I've played since, the list replays the catch behind the lowest best on its line" (
+  rounds: [(Win, Bool, [Press; 6]); 4],
+) {
+  var app = App.new(), catches = List.filled(levels.count, List<Race>())
+  for (win, is_helped, presses) in rounds {
+    app.rules_page = none
+    app.enter(win.level)
+    if is_helped { app.race.mark_helped() }
+    log_catches(edit app, win.keys, edit catches)
+    expect app.race.now.ending() == :caught
+    log_catches(edit app, "{escape}p{presses.map(press => press.key).join("")}", edit catches)
+
+    for level, races in catches {
+      quickest = races.sorted_by(race => (race.steps.size, race.is_helped)).first() else continue
+      var list = App { ..app, screen: :title, rules_page: none, selected: level }
+      screen = type_keys(edit list, "")
+      (_, some(line)) = screen.cut_text(levels.all[level].name) else panic("it isn't listed")
+      numbers =
+        line.lines()[0].words().filter_map(word => word.trim_prefix("(").trim_suffix(")").to_int())
+
+      _ = type_keys(edit list, "p")
+      :best_replay(film) = list.screen else panic("the replay isn't shown")
+      expect film.steps == quickest.steps and film.steps.size == numbers[1..].min()
+      expect type_keys(edit list, right.repeat(film.steps.size - 1)).contains("onto the tail!")
+    }
+  }
+}
