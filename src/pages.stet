@@ -66,4 +66,8 @@ const help_rules = """
   Once a has shown you anything, the race is helped until you start afresh.
   The list shows your quickest helped catch in brackets, if it beats your
   best without help or is the only one. Only par without help earns a star.
+
+  In the list, p replays your quickest catch in that garden. Enter plays on
+  from the vote that's shown, with any help it had, and drops a waiting race.
+  The replay stays whole until you set a new best there, or quit.
   """

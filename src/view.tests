@@ -463,6 +463,10 @@ test "the rules open at their first page, and the second tells of a and u" {
     == screen_after(first_garden(), "j")
 }
 
+test "the second page of the rules tells of p in the list" {
+  expect screen_after(App.new(), "?{right}").contains("In the list, p replays your quickest catch")
+}
+
 test "a catch shows in the garden and in the replay" {
   expect screen_after(app_in(">.T"), "ll").contains(each("G L S", "~~~~§"))
   expect screen_after(app_in(">.T"), "llpl").contains("All three agreed: →, onto the tail!")
