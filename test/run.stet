@@ -69,6 +69,12 @@ fn main() {
   terminal.add("slp".bytes)
   wait_for(terminal, edit screen, "Replay 1 of 1.")
   time_keys(terminal, edit screen, "a", "Better: vote →.", restart: "pp")
+
+  // Hints ready the tricks that finish this race, whose replay is then opened from the list.
+  terminal.add("plljlllajjjjahhhajhhhkk\x1bp".bytes)
+  wait_for(terminal, edit screen, "Replay 1 of 20.")
+  time_keys(terminal, edit screen, "ppa", "Better: vote →.", restart: "pp")
+  time_keys(terminal, edit screen, "\ra", "Hint: vote →. Catch on step 16.", restart: "\x1bp")
   terminal.add("q".bytes)
 
   // Read to the end, since it can't end while the terminal's buffer is full.
