@@ -35,6 +35,15 @@ pub spec fn App.has_bests_of(self, earlier: App) -> Bool {
 
 // The quicker of a garden's two bests, or the unhelped one if they tie.
 pub fn App.lowest_best(self, level: LevelIndex) -> Best? {
+  claim result == @best[level] or result == @helped_best[level]
+  claim every is_helped: Bool {
+    if @best_in(level, is_helped) is some(other) {
+      result is some(lowest) and lowest.race.steps.size <= other.race.steps.size
+    }
+  }
+
+  claim if @best[level]?.race.steps.size == result?.race.steps.size { result == @best[level] }
+
   helped = @helped_best[level] else return @best[level]
   if @best[level] is some(unhelped) and unhelped.score() <= helped.score() {
     unhelped
@@ -129,11 +138,26 @@ pub fn App.watch_replay(edit self) {
 }
 
 pub fn App.watch_best(edit self) {
+  claim self == App { ..old self, screen: @screen }
+
+  // It has just the steps of that catch, and the last of them catches the tail.
+  claim if @lowest_best(@selected) is some(lowest) {
+    @screen is :best_replay(film)
+      and film.steps == lowest.race.steps
+      and film.at == 0
+      and film.steps.last() is some(last)
+      and last.after.chimera == last.after.tail
+  } else {
+    self == old self
+  }
+
   best = @lowest_best(@selected) else return
   if Replay(best.race.steps) is some(film) { @screen = :best_replay(film) }
 }
 
 pub fn App.close_replay(edit self) {
+  claim self == App { ..old self, screen: @screen }
+
   @screen = if @screen is :best_replay(_) { :title } else { :race }
 }
 
@@ -144,6 +168,15 @@ pub fn App.take_over(edit self) {
   claim @has_bests_of(old self)
   claim if old @screen is :replay(film) and film.steps == (old @race).steps {
     @race.now == film.steps[film.at].before.without_trick() and @race.steps == film.steps[..film.at]
+  }
+
+  // Playing on from a best neither shakes off its help nor adds any.
+  claim if old @screen is :best_replay(film)
+      and (old self).lowest_best(old @selected) is some(lowest)
+      and film.steps == lowest.race.steps {
+    @race.now == film.steps[film.at].before.without_trick()
+      and @race.steps == film.steps[..film.at]
+      and @race.is_helped == lowest.race.is_helped
   }
 
   if @screen is :best_replay(_) {
@@ -185,6 +218,26 @@ pub fn App.ask_in_replay(edit self) {
   claim @race.now == (old @race).now and @race.steps == (old @race).steps
   claim @race.is_helped
     == ((old @race).is_helped or (@screen is :replay(film) and film.better is not none))
+
+  // A race that waits behind a best's replay has nothing to do with it.
+  claim if old @screen is :best_replay(earlier) {
+    @race == old @race and @screen is :best_replay(film) and film.steps == earlier.steps
+  }
+
+  // Each best keeps its steps, and only the one whose replay shows a better vote is marked.
+  claim every garden: LevelIndex {
+    if (old @best)[garden] is some(earlier) {
+      is_advised = garden == @shown_level()
+        and @screen is :replay(film) | :best_replay(film)
+        and film.better is not none
+        and film.steps == earlier.race.steps
+      @best[garden] is some(kept)
+        and kept.race.steps == earlier.race.steps
+        and kept.race.is_helped == (earlier.race.is_helped or is_advised)
+    } else {
+      @best[garden] is none
+    }
+  }
 
   if edit @screen is :replay(film) | :best_replay(film) { film.ask() }
   if @screen is :replay(film) | :best_replay(film) and film.better is not none {

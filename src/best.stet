@@ -5,6 +5,9 @@ pub type Best { pub readonly race: Race }
   // Its last step catches the tail.
   claim @race.steps.last() is some(last) and last.after.chimera == last.after.tail
 
+  // Its votes and tricks never change.
+  claim every method { @race.steps == (old @race).steps }
+
 pub fn Best.new(race: Race) -> Best {
   proved require not race.steps.is_empty() and race.now.ending() == :caught
   claim result.race == race
