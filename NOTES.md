@@ -92,4 +92,5 @@
   list, at the same garden. Enter plays on there from just before the vote that's shown, with the
   earlier votes on record and no trick ready, and the best's replay stays whole.
 - Playing on from a best isn't starting afresh, even at its first step. It's helped if that catch
-  was, or if `a` has ever shown a better vote in its replay, from the list or from the catch screen.
+  was, or if `a` has ever shown a better vote in a replay of those same steps, from the list or from
+  the catch screen.

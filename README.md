@@ -36,13 +36,18 @@ Once `a` has shown you anything, the race is helped until you start afresh. `u` 
 shows your quickest helped catch in brackets, as in "16 (14)", if it beats your unhelped best or is
 the only one. Only an unhelped par earns the star.
 
+In the list, `p` replays your quickest catch in that garden, so for "16 (14)" it's the one of 14
+steps. Esc or `p` returns to the list, and Enter plays on from just before the vote that's shown.
+That race is helped if the catch was, or if `a` has shown a better vote in its replay. The list's
+replay stays whole until you set a new best there, or quit.
+
 A race that you leave with a vote cast and no catch is marked "waiting" in the list, and Enter on
-its garden returns to it. It waits until you start another garden or quit.
+its garden returns to it. It waits until you start another garden, play on from a best or quit.
 
 Alt and a letter can't be told from Esc and that letter, so the game reads them as those two keys.
 In a garden that shows the list, where your race waits. But the letter still counts: Alt-q quits,
-and in the replay or on the rules page Alt-n starts the garden again. There Alt-a and Alt-u reach
-the garden too.
+Alt-p replays that garden's best, and in a race's replay or on the rules page Alt-n starts the garden
+again. There Alt-a and Alt-u reach the garden too.
 
 ## What's proved
 These hold in any garden of 11 by 7 spots, and not just the eight in the game.
@@ -87,12 +92,19 @@ These hold in any garden of 11 by 7 spots, and not just the eight in the game.
   Asking casts no vote, and only goes back while its offer is shown.
 - **A better vote** is found at every wrong turn where you ask, and at no other step. It's the move
   that a hint would have named there.
-- **Help.** Any hint, offer or better vote marks the race as helped, and nothing within that race
-  undoes it. Voting, choosing a trick and taking a vote back aren't help, and a fresh start has none.
-- **A best** is set only by the vote that catches the tail, and a slower catch never replaces it. It's
-  the helped best if the race was helped by then, and otherwise the unhelped one, and the other is
-  never touched. Choosing a garden or a trick, asking, opening the replay and going back leave the
-  bests alone.
+- **Help.** Any hint or offer, or a better vote in its own replay, marks the race as helped, and
+  nothing within that race undoes it. Voting, choosing a trick and taking a vote back aren't help,
+  and a fresh start has none.
+- **A best** is set only by the vote that catches the tail, and keeps that race's votes and tricks.
+  Only a quicker catch replaces it. It's the helped best if the race was helped by then, and
+  otherwise the unhelped one, and the other is never touched. Choosing a garden or a trick, asking,
+  opening a replay and going back leave every best's votes and tricks alone.
+- **The list's replay** has just the steps of the quicker of that garden's bests, or of the unhelped
+  one if they tie, and its last step catches the tail. With no best, nothing changes. Opening it,
+  asking in it and closing it change nothing in the race that waits.
+- **Playing on from a best** goes back to just before the vote that's shown, in that garden, with the
+  earlier votes on record and no trick ready. It's helped exactly if that best's race was, which a
+  better vote in a replay of those same steps makes it.
 - Working out a step, or how soon the tail can be caught, always ends, and never panics.
 
 The proofs stop at the game's state. None covers a key or anything that's drawn. All but the last
@@ -107,7 +119,9 @@ are about calls that return, so they don't rule out a panic.
   terminal. That includes which garden the list points at, the replay's timer and its stepping, and
   that the race stands still behind the other screens and looks the same on coming back to it.
 - That the first vote, hint and better vote in garden 7, which has the most to search, each take
-  under half a second.
+  under half a second, and so do a better vote and playing on from its best's replay.
+- That the list's replay is as long as the lowest number that's drawn on the garden's line, and looks
+  and plays as it did from the catch screen.
 - All the drawing and wording. In random games, the arrows shown are the votes that are cast, every
   forecast comes true, and the replay shows each vote as the player saw it, and marks and counts the
   wrong turns. The replay's account of who won is tried on all 64 ballots, and the shapes on all
@@ -117,5 +131,5 @@ are about calls that return, so they don't rule out a panic.
 
 ## What's checked at run time
 Indexes and arithmetic that the compiler can't prove safe, that the step to show or go back to is
-on record, and that a hint's search found a move. The gardens' drawings are checked earlier: a stray
-mark, or anything but one chimera and one tail, fails the build.
+on record, that a hint's search found a move, and that a best is there to play on from. The gardens'
+drawings are checked earlier: a stray mark, or anything but one chimera and one tail, fails the build.
