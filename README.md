@@ -50,15 +50,16 @@ Alt-p replays that garden's best, and in a race's replay or on the rules page Al
 again. There Alt-a and Alt-u reach the garden too.
 
 ## What's proved
-These hold in any garden of 11 by 7 spots, and not just the eight in the game.
+The proofs are about the game's state. The keys and all that's drawn are only tested. The rules of
+play hold in any garden of 11 by 7 spots, and not just the eight in the game.
 
 - **The vote.** Two matching votes decide the step, and a three-way split keeps the body going
   straight. It moves one spot that way, unless a hedge, a peacock or the wall stops it. The head
   that's counted as outvoted is the one that voted alone.
-- **The heads.** A head that can see anything it wants votes toward the most tempting such thing,
-  with or without a trick. It's never tempted through a hedge, a peacock or the mane, or by what's
-  being roared away. A tie goes straight on, then to its own side, and last of all back. A head that
-  sees nothing takes the first open way in that order.
+- **The heads.** Goat and Serpent each vote toward the most tempting thing that they can see, with or
+  without a trick. Neither is tempted through a hedge, a peacock or a block, or by what's being
+  roared away. A tie goes straight on, then to the head's own side (left for Goat, right for
+  Serpent), and last of all back. A head that sees nothing takes the first open way in that order.
 - **Tricks.** A trick is allowed exactly when the chase is on, the lion has one left, and it has
   something to work on. A block hides the direction of what that head wanted most, and doesn't sway
   the other. A roar removes just the nearest thing in its line, and never a hedge or what's behind
@@ -72,52 +73,53 @@ These hold in any garden of 11 by 7 spots, and not just the eight in the game.
   race.
 - **The record** has every vote, with the heads' intentions from just before it and what came of it,
   and no gaps. Going back to a step gives back the garden, tail, daylight and tricks of that moment.
-- **A wrong turn** is exactly a vote that, with its trick, put off the quickest catch that any play
-  could reach before sunset, or left none. The reason and the cost that are worked out for it are
-  the true ones. A playing replay pauses when it comes to one, and a jump skips none.
-- **The wrong turns add up,** in any garden that can be won. A win's costs come to its steps over
-  the quickest win, which itself has no wrong turn. A race that ends at sunset has exactly one vote
+- **A wrong turn** is exactly a vote that, with its trick, put off the quickest catch or left no catch
+  before sunset. Its cost is the number of steps by which it put the catch off. A playing replay
+  pauses when it comes to one, and a jump skips none.
+- **The wrong turns add up,** in any garden that can be won. The quickest win has none, and in a
+  slower win their costs add up to the extra steps. A race that ends at sunset has exactly one vote
   that lost it, and no wrong turn after that.
 - **A race waits** exactly when it has a vote on record and no catch. Showing the list, moving
   through it and opening that garden again change nothing in the race. Opening any other garden
   starts afresh.
-- **A hint** is given exactly when a catch is still to be made. For as long as it's shown, its trick
-  is ready, and it names the true step of the quickest catch and a move that begins it. The body
-  will face the way of its vote. Ties go to no trick, then blocking Goat, then Serpent, then roaring
-  ↑ → ↓ ←, and then to voting ↑ → ↓ ←. Following it catches the tail if that was its step. If not,
-  the race is still on, and the next hint names the same step.
+- **A hint** is given exactly when you ask while a catch is still possible. It names a move that
+  begins the quickest catch, and readies its trick. Following every hint catches the tail on just
+  the step that the first one named. The vote that's named is the way that the body will face. Ties
+  go to no trick, then blocking Goat, then Serpent, then roaring ↑ → ↓ ←, and then to voting ↑ → ↓ ←.
 - **"No catch is left"** is said only when that's true, and names the vote that lost the race. In a
   garden that can be won, a lost race always has such a vote to name.
-- **Asking and going back** leave just the daylight and tricks that the votes on record would.
-  Asking casts no vote, and only goes back while its offer is shown.
+- **Asking and going back** leave you the daylight and tricks that the votes on record haven't used.
+  Asking casts no vote, and only goes back if "No catch is left" is already shown.
 - **A better vote** is found at every wrong turn where you ask, and at no other step. It's the move
   that a hint would have named there.
-- **Help.** Any hint or offer, or a better vote in its own replay, marks the race as helped, and
-  nothing within that race undoes it. Voting, choosing a trick and taking a vote back aren't help,
-  and a fresh start has none.
+- **Help.** A hint, "No catch is left" or a better vote in the race's own replay marks it as helped.
+  Voting, choosing a trick and taking a vote back neither add help nor undo it, and a fresh start
+  has none.
 - **A best** is set only by the vote that catches the tail, and keeps that race's votes and tricks.
   Only a quicker catch replaces it. It's the helped best if the race was helped by then, and
   otherwise the unhelped one, and the other is never touched. Choosing a garden or a trick, asking,
   opening a replay and going back leave every best's votes and tricks alone.
-- **The list's replay** has just the steps of the quicker of that garden's bests, or of the unhelped
-  one if they tie, and its last step catches the tail. With no best, nothing changes. Opening it,
-  asking in it and closing it change nothing in the race that waits.
+- **The list's replay** has just the steps of that garden's quicker best, or of the unhelped one if
+  they tie, and its last step catches the tail. With no best, nothing changes. Opening it, asking in
+  it and closing it change nothing in the race that waits.
 - **Playing on from a best** goes back to just before the vote that's shown, in that garden, with the
-  earlier votes on record and no trick ready. It's helped exactly if that best's race was, which a
-  better vote in a replay of those same steps makes it.
+  earlier votes on record and no trick ready. It's helped if the catch was, or if a replay of the
+  whole catch has shown a better vote. Help that you got after taking the catch back is missed,
+  which REVIEWS.md lists as a bug.
 - Working out a step, or how soon the tail can be caught, always ends, and never panics.
 
-The proofs stop at the game's state. None covers a key or anything that's drawn. All but the last
-are about calls that return, so they don't rule out a panic.
+Only that last rule says that nothing panics or hangs. The others hold whenever the action finishes.
 
 ## What's only tested
 - Every garden can be won, its par is the quickest win, and all but the first need a trick. The
   tests search every way to play. So the proofs count a win's costs from the quickest win, and only
   the tests say that this is par.
 - Reading a garden from its drawing, and which reason a refused trick is given.
-- What each key does, even when several arrive together, and that the game waits in a small
-  terminal. That includes which garden the list points at, the replay's timer and its stepping, and
-  that the race stands still behind the other screens and looks the same on coming back to it.
+- That each key does the action that's proved and nothing more, even when several arrive together,
+  and that the game waits in a small terminal.
+- Which garden the list points at, and the replay's timer and its stepping.
+- That the race stands still behind the other screens, and looks the same on coming back to it. The
+  proofs of playing on assume that the replay still shows the race or best that it was opened on.
 - That the first vote, hint and better vote in garden 7, which has the most to search, each take
   under half a second, and so do a better vote and playing on from its best's replay.
 - That the list's replay is as long as the lowest number that's drawn on the garden's line, and looks
