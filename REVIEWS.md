@@ -48,3 +48,50 @@ I read each rule against its claims, reworded the hard ones, and corrected these
   does is only tested.
 - The claims on hints, better votes, help and the record are mostly of a race or a replay. Their
   callers claim less: an `App.ask` that gave no hint, or an `App.vote` that forgot help, could pass.
+
+## 2027-01-08, second review, at fa852d8
+Two small bugs, and neither loses anything. The code hasn't changed, so the bug above is still open.
+Each case starts the program anew, and the spaces aren't pressed.
+
+### Bug: a refused block says that a head sees nothing, while the screen shows what it sees
+- **Input.** Garden 5, `l l r r`: a roar is aimed at the peacock below. The panel says "Goat ↓, a
+  daisy, 6 away", and Goat's gaze is drawn to that daisy. Now `g`.
+- **Right answer.** A refusal whose reason agrees with the screen. Refusing is right, since the block
+  would take the roar's place, and only the roar uncovers the daisy. But the player has to be able to
+  trust what a head is said to see, which SPEC.md builds the game on.
+- **What it did.** "That head sees nothing worth hiding.", with the daisy and the gaze still shown.
+  That replaces the line about the roar, which stays ready, and the next vote pays for it.
+- Garden 6, `r l l k r s`, does it for Serpent and "a hot stone, 2 away". My model finds 30 such
+  cases, in gardens 4, 5 and 6.
+
+### Bug: a better vote for a best's very steps is forgotten, if they were repeated with help
+- **Input.** Garden 1, `j k k k j l j l l l k k`: caught in 12. `n a`, and the same twelve votes.
+  `p` ↓ `a`: "Replay 7 of 12." and "Better: vote →." Esc, Esc, `p`, ↓, Enter, `l l l k`, Esc.
+- **Right answer.** "That took 10 steps with help", as it says if `n a` is just `n`. NOTES.md's last
+  rule makes playing on helped "if `a` has ever shown a better vote in a replay of those same steps,
+  from the list or from the catch screen".
+- **What it did.** "That took 10 steps, and par is 10.", and "10 *". So asking for one more hint
+  turned a helped catch into a star.
+
+It's akin to the first review's bug, and as small, but here NOTES.md's last rule is broken too.
+
+### For the owner to decide
+- NOTES.md says that `a` in a best's replay isn't help for the race that waits. That holds even when
+  the race waits at that very vote. Garden 1, `j k k k j l j l l l k k`, Esc, `p`, ↓, Enter, Esc, `p`, ↓,
+  `a`, Esc, Enter, `l l l k` follows the better vote, and earns "10 *". The rules page just says
+  "Once a has shown you anything, the race is helped".
+
+### What I tried, with nothing else found
+The first review played at random, so I listed all 304,538 positions of the eight gardens with a
+separate model, and took cases from that list to the built program.
+- The hint in each of the 1,739 positions that can still be won: its trick, vote and step.
+- The 16 votes and hints that have the most to search, by the model's count. The slowest took 0.16 s.
+- 3,519 screens, one for each mix of heading, gazes, trick, and what's under the tail. I checked each
+  character in the garden, the two heads' words and the forecasts, and that no ink matches its
+  background.
+- Ten values of TERM, none at all, NO_COLOR and a C locale. With 16 colors, as under TERM=xterm or
+  screen, a hedge's pattern is green on green, so it's a plain green block. Nothing else vanished.
+- Arrows cut in two on the way, or sent 4,000 in a burst, and Esc with another key right behind it.
+  An arrow that's cut for 80 ms counts as Esc, and the race waits in the list. At 40 ms it's a vote.
+- 3,000 catches with undo and replay in one run: memory stays at 3.5 MB, and idling takes no CPU.
+- All eight gardens at par in a row, to "All caught!", and `--help` and bad arguments.
