@@ -25,6 +25,15 @@ test "Ctrl-C isn't a success" {
   expect main() == 130
 }
 
+test "with a best, q waits for y or Ctrl-C, and then the terminal is put back" {
+  run_as_written()
+  (answer, exit_code) = each(("y", 0), ("\x03", 130))
+  Stdin.after(1s, "\rjkkkjljlllkknq")
+  Stdin.after(2s, answer)
+  expect main() == exit_code and Terminal.mode is :normal
+  expect Stdout.out.contains("Quit and lose your bests?")
+}
+
 test "the terminal is put back after SIGTERM" {
   run_as_written()  // If the signal were lost, the program would rightly keep running.
   Signals.after(1s, :term)

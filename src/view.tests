@@ -155,6 +155,7 @@ test "the sun sets on the fourth vote after par" {
 }
 
 const first_win = "jjlljjlllk"
+const slow_catch = "jkkkjljlllkk"  // Its seventh vote costs 2 steps.
 
 test "Enter leads on after a catch, tries again after sunset, and otherwise does nothing" {
   expect screen_after(first_garden(), first_win).contains("That took 10 steps, and par is 10.")
@@ -1018,7 +1019,7 @@ test "the list replays the lowest best on the line, as each kind overtakes the o
 table Win    | level: LevelIndex | keys: Str {
   agreed     | 0                 | first_win
   outvoted   | 0                 | outvoted_win
-  slow       | 0                 | "jkkkjljlllkk"
+  slow       | 0                 | slow_catch
   slowest    | 0                 | "jkkkjljjlkkkkk"
   by_goat    | 1                 | "gllkklljjll"
   by_serpent | 1                 | "slllljkkkkl"
@@ -1058,5 +1059,34 @@ test "whatever I've played since, the list replays the catch behind the lowest b
       expect film.steps == quickest.steps and film.steps.size == numbers[1..].min()
       expect type_keys(edit list, right.repeat(film.steps.size - 1)).contains("onto the tail!")
     }
+  }
+}
+
+const quit_question = " Quit and lose your bests? y quit  n stay"
+
+// The same screen, with the question in place of its key line.
+fn with_question(screen: Str) -> Text { screen.replace(screen.lines()[23], quit_question) }
+
+test "with a best, q asks first, and only n or Esc takes the question away" {
+  var app = garden_after(1, "{slow_catch} n j j a")
+  before = type_keys(edit app, "")
+  expect before.contains("Sunset in 12 steps") and before.contains("Hint: ")
+  for key in ["q", "q", "j", "u", "?", "\r"] {
+    expect type_keys(edit app, key) == with_question(before)
+  }
+
+  expect type_keys(edit app, each("n", escape)) == before
+}
+
+test "q asks for a helped best too, and a playing replay waits for the answer" {
+  var app = garden_after(1, "a {first_win} {escape}")
+  asked = type_keys(edit app, "q")
+  expect asked.contains("10  - (10)\n") and asked.contains(quit_question)
+  for frame in frames_after(edit app, "npq", 4) {
+    expect frame.text().contains("Replay 1 of 10.") and frame.text().contains(quit_question)
+  }
+
+  for index, frame in frames_after(edit app, "n", 4) {
+    expect frame.text().contains("Replay {index + 1} of 10.")
   }
 }
