@@ -1090,3 +1090,71 @@ test "q asks for a helped best too, and a playing replay waits for the answer" {
     expect frame.text().contains("Replay {index + 1} of 10.")
   }
 }
+
+// With only two gardens, catches, questions and waiting races often meet in the same one.
+type EarlyLevel = Int where 0 <= it < 2
+
+// Things to do from a garden's line in the list.
+table Errand    | keys: Str {
+  vote          | "\rl"
+  ask           | "\ra"
+  ask_when_lost | "\rnkkkkkkkkkkkkkka"
+  ask_in_replay | "\rnkkkkkkkkkkkkkkpja"
+  watch_best    | "p"
+  ask_in_best   | "pja"
+  play_on       | "pj\r"
+}
+
+// Random keys seldom catch a tail, so these mix them with longer runs of keys.
+type Deed = win(Win, is_hinted: Bool) | visit(EarlyLevel, Errand) | press(Press)
+
+// Returns the keys that lead from any screen to this garden's line in the list.
+fn keys_to_line(take app: App, level: LevelIndex) -> Text {
+  to_list = escape.repeat(3)
+  _ = type_keys(edit app, to_list)
+  to_list + "j".repeat((level - app.selected).floor_mod(levels.count))
+}
+
+fn Deed.keys(self, app: App) -> Text {
+  match self {
+    :win(win, is_hinted) => {
+      start = if is_hinted { "\rnalu" } else { "\rn" }
+      keys_to_line(app, win.level) + start + win.keys
+    }
+    :visit(level, errand) => keys_to_line(app, level) + errand.keys
+    :press(press) => press.key
+  }
+}
+
+fn has_quit_after(take app: App, keys: Str, size: (Int, Int) = (80, 24)) -> Bool {
+  var session = ui.Session.new(size)
+  session.send_keys(keys, uses_alt: false)
+  _ = render(edit session, edit app)
+  session.has_quit()
+}
+
+test "after any catch, on any screen, only q and then y quits, and staying changes nothing" (
+  deeds: [(Deed, Press); 8],
+) {
+  var app = App.new(), has_caught = false
+  for (deed, stray) in deeds {
+    screen = type_keys(edit app, deed.keys(app))
+    if screen.contains("Caught it!") { has_caught = true }
+
+    expect not has_quit_after(app, "y{stray.key}y")
+    expect has_quit_after(app, "q", (79, 24))
+    expect has_quit_after(app, "q") == not has_caught
+    if not has_caught { continue }
+
+    var asked = app
+    expect type_keys(edit asked, "q") == with_question(screen)
+    expect has_quit_after(asked, "y") and has_quit_after(asked, "q", (80, 23))
+    expect not has_quit_after(asked, "y", (80, 23))  // The question can't be seen there.
+    for key in ["n", escape, "q", stray.key] {
+      expect not has_quit_after(asked, key)
+      var answered = copy asked
+      _ = type_keys(edit answered, key)
+      expect answered == if key == "n" or key == escape { app } else { asked }
+    }
+  }
+}
