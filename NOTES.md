@@ -26,6 +26,7 @@
 14. The replay from the list shows just the votes and tricks of that catch, whatever I've played since.
 15. It has exactly as many steps as the lowest best on that garden's line, and its last one catches
     the tail.
+16. Pressing `q` and staying changes nothing.
 
 ## Other rules
 - A head looks only along the four straight lines from the chimera, even behind it, and sees past
@@ -57,7 +58,9 @@
   moment, and forgets the later steps.
 - Every garden is open from the start. Bests and their replays last until you quit, and nothing is
   saved.
-- While the terminal is smaller than 80 by 24, the game waits and only quitting works.
+- While the terminal is smaller than 80 by 24, the game waits and only quitting works. `q` quits at
+  once there, even if its question was showing. That can't be answered until there's room for it.
+- The question on `q` takes just the bottom line, so a garden's "Esc menu  ? rules" stays above it.
 - A race that's left for the list waits if it has a vote on record and no catch, even after sunset.
   Enter on its garden returns to it with its trick, its replay and any message on the screen. Any
   other race starts afresh and unhelped, even one with a trick ready or a hint shown, and so do `n`

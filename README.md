@@ -28,6 +28,10 @@ It needs a UTF-8 terminal of at least 80 columns by 24 rows.
 
 `?` shows the rules, where ← → turn the page, and `q` quits.
 
+Bests aren't saved, so once you have one, with help or without, `q` asks first: "Quit and lose your
+bests?" `y` quits, and `n` or Esc stays and changes nothing. Until you answer, other keys do nothing
+and a replay waits. In a terminal that's too small, `q` quits at once, and Ctrl-C always does.
+
 A hint names a trick and a vote that begin the quickest catch, and the step of that catch. It gets
 the trick ready, but you may still choose otherwise. If no catch is left, `a` names the vote that
 lost the race, and `a` again goes back to just before it.
@@ -45,9 +49,9 @@ A race that you leave with a vote cast and no catch is marked "waiting" in the l
 its garden returns to it. It waits until you start another garden, play on from a best or quit.
 
 Alt and a letter can't be told from Esc and that letter, so the game reads them as those two keys.
-In a garden that shows the list, where your race waits. But the letter still counts: Alt-q quits,
-Alt-p replays that garden's best, and in a race's replay or on the rules page Alt-n starts the garden
-again. There Alt-a and Alt-u reach the garden too.
+In a garden that shows the list, where your race waits. But the letter still counts: Alt-q quits or
+asks to, Alt-p replays that garden's best, and in a race's replay, on the rules page or at the
+question on `q`, Alt-n starts the garden again. There Alt-a and Alt-u reach the garden too.
 
 ## What's proved
 The proofs are about the game's state. The keys and all that's drawn are only tested. The rules of
@@ -117,6 +121,7 @@ Only that last rule says that nothing panics or hangs. The others hold whenever 
 - Reading a garden from its drawing, and which reason a refused trick is given.
 - That each key does the action that's proved and nothing more, even when several arrive together,
   and that the game waits in a small terminal.
+- That `q` asks just when there's a best, on every screen, and that staying changes nothing.
 - Which garden the list points at, and the replay's timer and its stepping.
 - That the race stands still behind the other screens, and looks the same on coming back to it. The
   proofs of playing on assume that the replay still shows the race or best that it was opened on.

@@ -21,6 +21,7 @@ pub data App {
   level: LevelIndex,              // the garden that the race is in
   race: Race,                     // It's kept behind the title page, until another starts.
   refusal: Refusal? = none,       // why the last key did nothing
+  is_confirming_quit: Bool = false,
 
   // The quickest catch in each garden, without help and with it.
   best: [Best?; levels.count] = [none; levels.count],
@@ -31,6 +32,10 @@ pub fn App.new() -> App { App { level: 0, race: Race(levels.starts[0]) } }
 
 pub spec fn App.has_bests_of(self, earlier: App) -> Bool {
   @best == earlier.best and @helped_best == earlier.helped_best
+}
+
+pub fn App.has_any_best(self) -> Bool {
+  @best.any(best => best is not none) or @helped_best.any(best => best is not none)
 }
 
 // The quicker of a garden's two bests, or the unhelped one if they tie.

@@ -53,7 +53,7 @@ test "a q that comes right behind Esc still quits" {
   expect main() == 0
 }
 
-// Every key that the game uses, but for q.
+// Every key that the game uses, but for the two that quit.
 const keys = [
   "\x1b[A", "\x1b[B", "\x1b[C", "\x1b[D", "h", "j", "k", "l",
   "g", "s", "r", "a", "u", "p", "n", "?", " ", "\r", "\x1b",

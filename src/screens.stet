@@ -251,7 +251,7 @@ fn playback(level: LevelIndex, film: Replay) -> Frame {
   frame
 }
 
-pub fn draw(app: App) -> Frame {
+fn current_screen(app: App) -> Frame {
   if app.rules_page is some(page) { return rules(page) }
 
   match app.screen {
@@ -259,4 +259,18 @@ pub fn draw(app: App) -> Frame {
     :race => if app.race.now.ending() is some(ending) { outcome(app, ending) } else { play(app) }
     :replay(film) | :best_replay(film) => playback(app.shown_level(), film)
   }
+}
+
+// The question takes the place of the key line.
+fn draw_quit_question(edit frame: Frame) {
+  question = "Quit and lose your bests?"
+  frame.put_frame(0, rows - 1, blank((columns, 1)))
+  frame.put(1, rows - 1, question, bold(palette.alarm))
+  draw_keys(edit frame, [("y", "quit"), ("n", "stay")], question.char_count() + 2)
+}
+
+pub fn draw(app: App) -> Frame {
+  var frame = current_screen(app)
+  if app.is_confirming_quit { draw_quit_question(edit frame) }
+  frame
 }

@@ -204,6 +204,7 @@ test "nothing on any screen is drawn in the color of its background" (
 ) {
   var app = App.new()
   expect_legible(app)
+  expect_legible(App { ..app, is_confirming_quit: true })
   for rules_page in RulesPage.all { expect_legible(App { ..app, rules_page }) }
   expect_legible(after_votes([Direction.east; 5]))
 

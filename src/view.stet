@@ -67,7 +67,21 @@ fn handle_rules_keys(edit app: App) {
   if ui.is_pressed(:escape) or ui.is_pressed(:enter) { app.rules_page = none }
 }
 
+// Bests aren't saved, so quitting loses them.
+fn handle_quit_keys(edit app: App) {
+  if app.is_confirming_quit {
+    if ui.is_pressed(:char('y')) { ui.quit() }
+    if ui.is_pressed(:char('n')) or ui.is_pressed(:escape) { app.is_confirming_quit = false }
+  } else if ui.is_pressed(:char('q')) {
+    if app.has_any_best() { app.is_confirming_quit = true } else { ui.quit() }
+  }
+}
+
+// Only the first handler that asks for a key gets it.
 fn handle_keys(edit app: App) {
+  handle_quit_keys(edit app)
+  if app.is_confirming_quit { return }
+
   if ui.is_pressed(:char('?')) {
     app.rules_page = if app.rules_page is none { :chase } else { none }
   }
@@ -91,12 +105,11 @@ fn handle_keys(edit app: App) {
 
 // This runs again after every key or timer, so the state changes only inside a handler.
 pub fn show(edit app: App) {
-  if ui.is_pressed(:char('q')) { ui.quit() }
-
   ui.with_size((columns, rows) => {
     // The game waits while it can't be seen, so that no vote is cast blind.
     if columns < screens.columns or rows < screens.rows {
       ui.text("The garden needs {screens.columns} columns and {screens.rows} rows. q quits.")
+      if ui.is_pressed(:char('q')) { ui.quit() }
       return
     }
 

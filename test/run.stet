@@ -76,6 +76,8 @@ fn main() {
   time_keys(terminal, edit screen, "ppa", "Better: vote →.", restart: "pp")
   time_keys(terminal, edit screen, "\ra", "Hint: vote →. Catch on step 16.", restart: "\x1bp")
   terminal.add("q".bytes)
+  wait_for(terminal, edit screen, "Quit and lose your bests? y quit  n stay")
+  terminal.add("y".bytes)
 
   // Read to the end, since it can't end while the terminal's buffer is full.
   while tasks.limit_waits(10s, () => terminal.next()) is not none {}
