@@ -1158,3 +1158,30 @@ test "after any catch, on any screen, only q and then y quits, and staying chang
     }
   }
 }
+
+test "no help since a catch is shaken off by playing on from its best" {
+  help = each("u u u u u u a", "n a {slow_catch} p {down} a {escape}", "u p {down} a p", "n a")
+  var app = garden_after(1, "{slow_catch} {help}")
+  expect type_keys(edit app, escape).contains("Garden      10  12")
+  expect type_keys(edit app, "p{down}\rlllk")
+    .contains("That took 10 steps with help, and par is 10.")
+  expect type_keys(edit app, escape).contains("10  12 (10)\n")
+}
+
+test "help in another garden doesn't count when playing on from a best" {
+  var app = garden_after(1, "{slow_catch} \r")
+  expect type_keys(edit app, "a").contains("Hint: ")
+  expect type_keys(edit app, "{escape}{up}p{down}\rlllk{escape}").contains("10  10 *\n")
+}
+
+test "help from before a catch's fresh start doesn't count when playing on from it" {
+  var app = garden_after(1, "{slow_catch} n a n {first_win}")
+  expect type_keys(edit app, escape).contains("10  10 *\n")
+  expect type_keys(edit app, "p{left}\r{first_win}").contains("That took 10 steps, and par is 10.")
+}
+
+test "a better vote in a best's replay isn't help for a race that waits at that very vote" {
+  var app = garden_after(1, "{slow_catch} {escape} p {down} \r {escape}")
+  expect type_keys(edit app, "p{down}a").contains("Better: vote →.")
+  expect type_keys(edit app, "{escape}\rlllk{escape}").contains("10  10 *\n")
+}
