@@ -211,8 +211,23 @@ pub fn App.take_back(edit self) {
   @refusal = none
 }
 
+// Whether the bests are `earlier`'s, but for help that may have been shown in this garden. If it
+// was, playing on from the best there is now helped.
+pub spec fn App.has_counted_help(self, level: LevelIndex, is_shown: Bool, earlier: App) -> Bool {
+  @helped_best == earlier.helped_best and every garden: LevelIndex {
+    if earlier.best[garden] is some(was) {
+      @best[garden] is some(kept)
+        and kept.race.steps == was.race.steps
+        and kept.race.is_helped == (was.race.is_helped or (is_shown and garden == level))
+    } else {
+      @best[garden] is none
+    }
+  }
+}
+
 pub fn App.ask(edit self) {
-  claim self == App { ..old self, race: @race, refusal: none }
+  claim self == App { ..old self, race: @race, refusal: none, best: @best }
+  claim @has_counted_help(@level, @race.advice is not none, old self)
 
   @refusal = none
   @race.ask()
@@ -229,19 +244,10 @@ pub fn App.ask_in_replay(edit self) {
     @race == old @race and @screen is :best_replay(film) and film.steps == earlier.steps
   }
 
-  // Each best keeps its steps, and only the one whose replay shows a better vote is marked.
-  claim every garden: LevelIndex {
-    if (old @best)[garden] is some(earlier) {
-      is_advised = garden == @shown_level()
-        and @screen is :replay(film) | :best_replay(film)
-        and film.better is not none
-        and film.steps == earlier.race.steps
-      @best[garden] is some(kept)
-        and kept.race.steps == earlier.race.steps
-        and kept.race.is_helped == (earlier.race.is_helped or is_advised)
-    } else {
-      @best[garden] is none
-    }
+  claim match @screen {
+    :replay(film) => @has_counted_help(@level, film.better is not none, old self)
+    :best_replay(film) => @has_counted_help(@selected, film.better is not none, old self)
+    :title | :race => @has_bests_of(old self)
   }
 
   if edit @screen is :replay(film) | :best_replay(film) { film.ask() }
@@ -255,7 +261,7 @@ pub fn App.ask_in_replay(edit self) {
 }
 
 pub fn App.vote(edit self, direction: Direction) {
-  claim @level == old @level
+  claim @level == old @level and @race.is_helped == (old @race).is_helped
 
   // The vote that's held is the player's, with the trick that was ready.
   claim if (old @race).now.ending() is none {

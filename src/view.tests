@@ -1185,3 +1185,43 @@ test "a better vote in a best's replay isn't help for a race that waits at that 
   expect type_keys(edit app, "p{down}a").contains("Better: vote →.")
   expect type_keys(edit app, "{escape}\rlllk{escape}").contains("10  10 *\n")
 }
+
+// What the screen has told the player of one catch.
+data SeenCatch { level: LevelIndex, steps: Int, was_helped: Bool, has_help_since: Bool = false }
+
+// Types one key at a time, and goes only by what the screen then says.
+fn log_help(edit app: App, keys: Str, edit catches: List<SeenCatch>) {
+  var screen = type_keys(edit app, "")
+  for key in keys.chars {
+    was_racing = screen.contains("g/s block")
+    screen = type_keys(edit app, "{key}")
+    level = levels.all.find_where(garden => screen.lines()[0].contains(garden.name)) else continue
+    if was_racing and screen.cut_text("That took ").1 is some(score) {
+      steps = score.cut(' ').0.to_int() else panic("the catch has no score")
+      catches.push(SeenCatch { level, steps, was_helped: score.contains("with help") })
+    }
+
+    if key == 'a' and ["Hint:", "No catch is left.", "Better:"].any(help => screen.contains(help)) {
+      for edit seen in catches {
+        if seen.level == level { seen.has_help_since = true }
+      }
+    }
+  }
+}
+
+test "playing on from a best is helped just if it was, or a has shown anything there since" (
+  first: Win,
+  deeds: [Deed; 8],
+) {
+  var app = App.new(), catches = List<SeenCatch>()
+  for deed in [Deed.win(first, false)] + deeds[..] {
+    log_help(edit app, deed.keys(app), edit catches)
+    for level in 0..levels.count {
+      here = catches.filter(seen => seen.level == level)
+      lowest = here.sorted_by(seen => (seen.steps, seen.was_helped)).first() else continue
+      var resumed = copy app
+      _ = type_keys(edit resumed, "{keys_to_line(app, level)}p\r")
+      expect resumed.race.is_helped == (lowest.was_helped or lowest.has_help_since)
+    }
+  }
+}
