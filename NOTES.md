@@ -1,10 +1,7 @@
 # Notes
 
 ## Open questions
-- Is playing on from a best's replay helped? The ticket doesn't say. To keep rule 13, it carries on
-  that catch's race, with any help that it had: see the last rule below.
-- Should Enter in a best's replay drop a race that waits in the same garden? It does, since only one
-  race is kept.
+None.
 
 ## Rules that must always hold
 1. Two matching votes always decide the step, and a three-way split always keeps me going straight.
@@ -27,6 +24,8 @@
 15. It has exactly as many steps as the lowest best on that garden's line, and its last one catches
     the tail.
 16. Pressing `q` and staying changes nothing.
+17. Playing on from a best is helped exactly if that catch was, or if `a` has shown anything in that
+    garden since.
 
 ## Other rules
 - A head looks only along the four straight lines from the chimera, even behind it, and sees past
@@ -94,6 +93,5 @@
 - A best's replay starts, looks and plays as it did from the catch screen. Esc or `p` returns to the
   list, at the same garden. Enter plays on there from just before the vote that's shown, with the
   earlier votes on record and no trick ready, and the best's replay stays whole.
-- Playing on from a best isn't starting afresh, even at its first step. It's helped if that catch
-  was, or if `a` has ever shown a better vote in a replay of those same steps, from the list or from
-  the catch screen.
+- Playing on from a best isn't starting afresh, even at its first step. A later catch that only
+  equals that best doesn't clear the help that's been shown since.

@@ -42,8 +42,12 @@ the only one. Only an unhelped par earns the star.
 
 In the list, `p` replays your quickest catch in that garden, so for "16 (14)" it's the one of 14
 steps. Esc or `p` returns to the list, and Enter plays on from just before the vote that's shown.
-That race is helped if the catch was, or if `a` has shown a better vote in its replay. The list's
-replay stays whole until you set a new best there, or quit.
+The list's replay stays whole until you set a new best there, or quit.
+
+Playing on from a best is helped exactly if that catch was, or if `a` has shown anything in that
+garden since that catch, in any race or replay. Help in other gardens doesn't count, the best is
+listed as before, and a fresh start is still unhelped. A race that waits is the exception: `a` in a
+best's replay isn't help for it, even in the same garden.
 
 A race that you leave with a vote cast and no catch is marked "waiting" in the list, and Enter on
 its garden returns to it. It waits until you start another garden, play on from a best or quit.
@@ -107,9 +111,8 @@ play hold in any garden of 11 by 7 spots, and not just the eight in the game.
   they tie, and its last step catches the tail. With no best, nothing changes. Opening it, asking in
   it and closing it change nothing in the race that waits.
 - **Playing on from a best** goes back to just before the vote that's shown, in that garden, with the
-  earlier votes on record and no trick ready. It's helped if the catch was, or if a replay of the
-  whole catch has shown a better vote. Help that you got after taking the catch back is missed,
-  which REVIEWS.md lists as a bug.
+  earlier votes on record and no trick ready. It's helped exactly if the catch was, or if asking
+  has given a hint, "No catch is left" or a better vote in that garden since.
 - Working out a step, or how soon the tail can be caught, always ends, and never panics.
 
 Only that last rule says that nothing panics or hangs. The others hold whenever the action finishes.

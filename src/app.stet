@@ -231,6 +231,7 @@ pub fn App.ask(edit self) {
 
   @refusal = none
   @race.ask()
+  if @race.advice is not none { @count_help(@level) }
 }
 
 pub fn App.ask_in_replay(edit self) {
@@ -253,11 +254,13 @@ pub fn App.ask_in_replay(edit self) {
   if edit @screen is :replay(film) | :best_replay(film) { film.ask() }
   if @screen is :replay(film) | :best_replay(film) and film.better is not none {
     if @screen is :replay(_) { @race.mark_helped() }
-
-    // The best has to remember too, or opening its replay again would shake off the help.
-    level = @shown_level()
-    if edit @best[level] is some(best) and best.race.steps == film.steps { best.mark_helped() }
+    @count_help(@shown_level())
   }
+}
+
+// The garden's unhelped best has to remember any help, or playing on from it would shake that off.
+fn App.count_help(edit self, level: LevelIndex) {
+  if edit @best[level] is some(best) { best.mark_helped() }
 }
 
 pub fn App.vote(edit self, direction: Direction) {

@@ -57,17 +57,18 @@ const help_rules = """
 
     a   Ask for a hint. It names a trick and a vote that begin the quickest
         catch, and gets that trick ready. You may still choose otherwise.
-
         If no catch is left, it names the vote that lost the race. Press a
         again to go back to just before that vote.
-
         On a wrong turn in the replay, it shows a better vote.
 
   Once a has shown you anything, the race is helped until you start afresh.
+  But a in a best's replay isn't help for a race that waits.
   The list shows your quickest helped catch in brackets, if it beats your
   best without help or is the only one. Only par without help earns a star.
 
   In the list, p replays your quickest catch in that garden. Enter plays on
-  from the vote that's shown, with any help it had, and drops a waiting race.
+  from the vote that's shown, and drops a waiting race. Playing on is helped
+  if that catch was, or if a has shown anything in that garden since then,
+  in any race or replay.
   The replay stays whole until you set a new best there, or quit.
   """

@@ -468,6 +468,15 @@ test "the second page of the rules tells of p in the list" {
   expect screen_after(App.new(), "?{right}").contains("In the list, p replays your quickest catch")
 }
 
+test "the second page of the rules says when playing on is helped, and that a waiting race isn't" {
+  expect screen_after(App.new(), "?{right}").contains(
+    each(
+      "if that catch was, or if a has shown anything in that garden since",
+      "a in a best's replay isn't help for a race that waits",
+    )
+  )
+}
+
 test "a catch shows in the garden and in the replay" {
   expect screen_after(app_in(">.T"), "ll").contains(each("G L S", "~~~~§"))
   expect screen_after(app_in(">.T"), "llpl").contains("All three agreed: →, onto the tail!")
@@ -767,7 +776,11 @@ test "only a catch changes a best, and the race waits behind the other screens" 
 
     if app.screen is :replay(film) | :best_replay(film) and film.better is not none {
       shown = if app.screen is :replay(_) { app.level } else { app.selected }
-      if edit best[shown] is some(kept) and kept.race.steps == film.steps { kept.mark_helped() }
+      if edit best[shown] is some(kept) { kept.mark_helped() }
+    }
+
+    if app.screen is :race and app.race.advice is not none {
+      if edit best[app.level] is some(kept) { kept.mark_helped() }
     }
 
     expect app.best == best and app.helped_best == helped_best
@@ -981,10 +994,11 @@ test "playing on from a helped catch is helped, even from before the help came" 
   expect screen_after(app, "p\r{first_win}{escape}").contains("10  - (10)\n")
 }
 
-test "playing on from an unhelped catch takes no help from a later race" {
+test "playing on from an unhelped catch is helped if a later race there was" {
   app = garden_after(4, "{slow_win} n {each("a h", "l p a p")} {escape}")
   expect app.race.is_helped
-  expect screen_after(app, "p\r{quick_win}").contains("That took 14 steps, and par is 14.")
+  expect screen_after(app, "p\r{quick_win}")
+    .contains("That took 14 steps with help, and par is 14.")
 }
 
 test "a better vote in a catch's replay makes playing on helped, and leaves that best as it was" {
@@ -1160,7 +1174,13 @@ test "after any catch, on any screen, only q and then y quits, and staying chang
 }
 
 test "no help since a catch is shaken off by playing on from its best" {
-  help = each("u u u u u u a", "n a {slow_catch} p {down} a {escape}", "u p {down} a p", "n a")
+  help = each(
+    "u u u u u u a",
+    "n a {slow_catch} p {down} a {escape}",
+    "u p {down} a p",
+    "n a",
+    "n {"k".repeat(14)} a",
+  )
   var app = garden_after(1, "{slow_catch} {help}")
   expect type_keys(edit app, escape).contains("Garden      10  12")
   expect type_keys(edit app, "p{down}\rlllk")
