@@ -1245,3 +1245,22 @@ test "playing on from a best is helped just if it was, or a has shown anything t
     }
   }
 }
+
+const sees_nothing = "That head sees nothing worth hiding."
+
+test "a block of what only my roar uncovers is refused for that reason, and the roar stays ready" {
+  var app = garden_after(5, "l l")
+  expect type_keys(edit app, "g").contains(sees_nothing)
+  expect type_keys(edit app, "rrg").contains(
+    each("Goat only sees that because of your roar, which is still ready.", "a daisy,", "6 away")
+  )
+  expect type_keys(edit app, "j")
+    .contains(each("Lion and Goat outvoted Serpent: ↓", "2 blocks", "0 roars"))
+}
+
+test "only the head that my roar tempts is said to see because of it" {
+  var app = garden_after(6, "r l l k r")
+  expect type_keys(edit app, "g").contains(sees_nothing)
+  expect type_keys(edit app, "s")
+    .contains("Serpent only sees that because of your roar, which is still ready.")
+}
