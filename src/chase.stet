@@ -87,6 +87,11 @@ pub spec fn Chase.with_trick(self, choice: Trick?) -> Chase {
 pub fn Chase.refusal(self, trick: Trick) -> Refusal? {
   claim (result is none) == @allows(trick)
 
+  // A head is never said to see nothing while it's shown wanting something.
+  claim if result == :nothing_to_hide {
+    trick is :block(neighbor) and @intention(neighbor).lure is none
+  }
+
   if @ending() is not none { return :chase_over }
 
   match trick {

@@ -3,7 +3,7 @@ import extra/tui { Frame }
 import ./best { Best }
 import ./chase { Allowance, Chase }
 import ./garden { Plan }
-import ./helpers { best_of, fewest_steps }
+import ./helpers { SmallGarden, best_of, fewest_steps }
 import ./levels { LevelIndex }
 import ./pages { RulesPage }
 import ./race { Race }
@@ -1263,4 +1263,28 @@ test "only the head that my roar tempts is said to see because of it" {
   expect type_keys(edit app, "g").contains(sees_nothing)
   expect type_keys(edit app, "s")
     .contains("Serpent only sees that because of your roar, which is still ready.")
+}
+
+test "the reason for refusing a block agrees with what the panel shows of that head" (
+  garden: SmallGarden,
+  moves: [(TrickKeys, Direction); 4],
+) {
+  var app = App { ..first_garden(), race: Race(garden.start()) }
+  for (trick, lion) in moves {
+    plain = screen_after(app, "")
+    has_block = plain.contains("g/s block") and not plain.contains("0 blocks")
+    for (name, key, row) in [("Goat", "g", 4), ("Serpent", "s", 12)] {
+      is_refused = has_block and plain.lines()[row].contains("sees nothing,")
+      for aims in 0..=4 {
+        screen = screen_after(app, "r".repeat(aims) + key)
+        is_tempted = not screen.lines()[row].contains("sees nothing,")
+        expect screen.contains(sees_nothing) == (is_refused and not is_tempted)
+        expect screen.contains("{name} only sees that") == (is_refused and is_tempted)
+      }
+    }
+
+    _ = type_keys(edit app, ["", "g", "s", "r", "rr"][trick])
+    app.vote(lion)
+    expect not screen_after(app, "").contains(sees_nothing)
+  }
 }
