@@ -26,6 +26,7 @@ None.
 16. Pressing `q` and staying changes nothing.
 17. Playing on from a best is helped exactly if that catch was, or if `a` has shown anything in that
     garden since.
+18. I'm never told that a head sees nothing while the screen shows what it wants.
 
 ## Other rules
 - A head looks only along the four straight lines from the chimera, even behind it, and sees past

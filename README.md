@@ -73,6 +73,9 @@ play hold in any garden of 11 by 7 spots, and not just the eight in the game.
   the other. A roar removes just the nearest thing in its line, and never a hedge or what's behind
   one. Aiming goes through every roar that's allowed, and then cancels. Trying a trick is free, and
   a vote pays for the one that's ready.
+- **A refused block** is never put down to a head seeing nothing while that head is tempted. It's put
+  down to the roar exactly when the chase is on, a block is left, and the head is tempted with the
+  roar that's ready but not without it.
 - **The garden** loses what's roared at and what's stepped on, and nothing else.
 - **The tail** hops only after every second vote, by one spot, and never once it's stepped on. It
   takes the first of north, east, south and west that lengthens the shortest walk to it, or stays
@@ -121,7 +124,7 @@ Only that last rule says that nothing panics or hangs. The others hold whenever 
 - Every garden can be won, its par is the quickest win, and all but the first need a trick. The
   tests search every way to play. So the proofs count a win's costs from the quickest win, and only
   the tests say that this is par.
-- Reading a garden from its drawing, and which reason a refused trick is given.
+- Reading a garden from its drawing, and which of the other reasons a refused trick is given.
 - That each key does the action that's proved and nothing more, even when several arrive together,
   and that the game waits in a small terminal.
 - That `q` asks just when there's a best, on every screen, and that staying changes nothing.

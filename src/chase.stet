@@ -13,7 +13,13 @@ pub type Trick = block(Neighbor) | roar(Direction)
 // How many of each trick the lion has left.
 pub data Allowance { blocks: Size = 0, roars: Size = 0 }
 
-pub type Refusal = chase_over | no_blocks | no_roars | nothing_to_hide | nothing_to_roar_at
+pub type Refusal =
+  | chase_over
+  | no_blocks
+  | no_roars
+  | nothing_to_hide
+  | uncovered_by_roar(Neighbor)  // A block would take the roar's place, and have nothing to hide.
+  | nothing_to_roar_at
 
 pub type Chase {
   pub readonly garden: Garden,
@@ -92,12 +98,26 @@ pub fn Chase.refusal(self, trick: Trick) -> Refusal? {
     trick is :block(neighbor) and @intention(neighbor).lure is none
   }
 
+  // The roar is blamed exactly when there's a block to use, and the head is only tempted with it.
+  claim every neighbor: Neighbor {
+    (result == :uncovered_by_roar(neighbor))
+      == (trick == :block(neighbor)
+        and @ending() is none
+        and @allowance.blocks > 0
+        and @trick is some(:roar(_))
+        and @intention(neighbor).lure is not none
+        and @without_trick().intention(neighbor).lure is none)
+  }
+
   if @ending() is not none { return :chase_over }
 
   match trick {
     :block(_) if @allowance.blocks == 0 => :no_blocks
     :roar(_) if @allowance.roars == 0 => :no_roars
-    :block(neighbor) if @plain_outlook(neighbor).intention().lure is none => :nothing_to_hide
+    :block(neighbor) if @plain_outlook(neighbor).intention().lure is none => {
+      is_uncovered = @trick is some(:roar(_)) and @intention(neighbor).lure is not none
+      if is_uncovered { :uncovered_by_roar(neighbor) } else { :nothing_to_hide }
+    }
     :roar(direction) if @garden.first_thing(@chimera, direction) is none => :nothing_to_roar_at
     else => none
   }

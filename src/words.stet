@@ -19,12 +19,17 @@ pub table name(head: Head) -> Str {
   :serpent => "Serpent"
 }
 
-pub table excuse(refusal: Refusal) -> Str {
-  :chase_over         => "The chase is over."
-  :no_blocks          => "You have no blocks left in this garden."
-  :no_roars           => "You have no roars left in this garden."
-  :nothing_to_hide    => "That head sees nothing worth hiding."
-  :nothing_to_roar_at => "There's no peacock, flower or stone in line to roar at."
+pub fn excuse(refusal: Refusal) -> Text {
+  match refusal {
+    :chase_over => "The chase is over."
+    :no_blocks => "You have no blocks left in this garden."
+    :no_roars => "You have no roars left in this garden."
+    :nothing_to_hide => "That head sees nothing worth hiding."
+    :uncovered_by_roar(neighbor) => {
+      "{name(neighbor.head)} only sees that because of your roar, which is still ready."
+    }
+    :nothing_to_roar_at => "There's no peacock, flower or stone in line to roar at."
+  }
 }
 
 // Says what the lion does before this vote, if anything.
