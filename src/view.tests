@@ -1288,3 +1288,27 @@ test "the reason for refusing a block agrees with what the panel shows of that h
     expect not screen_after(app, "").contains(sees_nothing)
   }
 }
+
+// The number of the garden whose race the screen says that Enter drops. That takes two lines.
+fn warned_of(screen: Str) -> Int? {
+  warning = try screen.cut_text(" Enter drops the race\n").1
+  number = try warning.lines()[0].cut_text(" waiting in garden ").1
+  (try number.strip_suffix(".")).to_int()
+}
+
+test "a best's replay says which waiting race Enter drops, and a race's own replay doesn't" {
+  var app = garden_after(1, slow_catch)
+  for keys in ["{escape}p", "{escape}jjjj\rllp"] {
+    screen = type_keys(edit app, keys)
+    expect screen.contains("Replay 1 of") and not screen.contains("waiting")
+  }
+
+  expect warned_of(type_keys(edit app, "{escape}{escape}kkkkp")) == 5
+  expect waiting_on(type_keys(edit app, escape)) == [5]
+  expect waiting_on(type_keys(edit app, "p{left}\r{escape}")) == []
+}
+
+test "a best's replay tells of a race that waits in the same garden, beside a better vote" {
+  screen = screen_after(garden_after(1, "{slow_catch} {escape} p {down} \r {escape}"), "p{down}a")
+  expect screen.contains("Better: vote →.") and warned_of(screen) == 1
+}
