@@ -1312,3 +1312,37 @@ test "a best's replay tells of a race that waits in the same garden, beside a be
   screen = screen_after(garden_after(1, "{slow_catch} {escape} p {down} \r {escape}"), "p{down}a")
   expect screen.contains("Better: vote →.") and warned_of(screen) == 1
 }
+
+test "a race that waits is only ever dropped from a screen that names it" (
+  rounds: [(Deed, Deed, EarlyLevel); 3],
+) {
+  var app = garden_after(1, "{slow_catch} \r {Win.by_goat.keys} \r l")
+  deeds = rounds.flat_map(((first, second, level)) => [first, second, :visit(level, :watch_best)])
+  for deed in deeds {
+    screen = type_keys(edit app, deed.keys(app))
+    waiting = waiting_on(screen_after(app, keys_to_line(app, 0))).first()
+    is_watching_best = app.screen is :best_replay(_) and app.rules_page is none
+    expect warned_of(screen) == if is_watching_best { waiting } else { none }
+    if waiting is none or app.screen is :race | :replay(_) { continue }
+
+    for press in Press.all {
+      var pressed = copy app
+      _ = type_keys(edit pressed, press.key)
+      if pressed.race != app.race {
+        expect (warned_of(screen) else waiting_on(screen).first()) == waiting
+      }
+    }
+  }
+}
+
+test "the warning is on every step of the longest replay, and covers nothing" {
+  longest = levels.starts.map(start => start.daylight).max() else panic("there's no garden")
+  var plain = App.new(), warned = garden_after(8, "l {escape} {down}")
+  (plain.best[0], warned.best[0]) = (best_of(longest), best_of(longest))
+  for index in 0..longest {
+    keys = if index == 0 { "pa" } else { "la" }
+    (under, over) = (type_keys(edit plain, keys), type_keys(edit warned, keys))
+    expect warned_of(over) == 8
+    for row, line in under.lines() { expect over.lines()[row].starts_with(line) }
+  }
+}
