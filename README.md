@@ -51,6 +51,8 @@ best's replay isn't help for it, even in the same garden.
 
 A race that you leave with a vote cast and no catch is marked "waiting" in the list, and Enter on
 its garden returns to it. It waits until you start another garden, play on from a best or quit.
+Meanwhile every best's replay warns of it, as in "Enter drops the race waiting in garden 5." Enter
+does that even if the best is in the same garden.
 
 Alt and a letter can't be told from Esc and that letter, so the game reads them as those two keys.
 In a garden that shows the list, where your race waits. But the letter still counts: Alt-q quits or
@@ -128,6 +130,7 @@ Only that last rule says that nothing panics or hangs. The others hold whenever 
 - That each key does the action that's proved and nothing more, even when several arrive together,
   and that the game waits in a small terminal.
 - That `q` asks just when there's a best, on every screen, and that staying changes nothing.
+- That a best's replay warns of a waiting race just when there is one, and covers nothing to do so.
 - Which garden the list points at, and the replay's timer and its stepping.
 - That the race stands still behind the other screens, and looks the same on coming back to it. The
   proofs of playing on assume that the replay still shows the race or best that it was opened on.

@@ -215,9 +215,9 @@ fn draw_timeline(edit frame: Frame, film: Replay, row: Int) {
   frame.put(2 * film.at + 2, row, "]", bold(gold))
 }
 
-fn playback(level: LevelIndex, film: Replay) -> Frame {
+fn playback(app: App, film: Replay) -> Frame {
   step = film.step()
-  var frame = scene(level, film.day(), step.before)
+  var frame = scene(app.shown_level(), film.day(), step.before)
   panel.draw_ballot(edit frame, step)
 
   position = "Replay {film.at + 1} of {film.steps.size}."
@@ -239,6 +239,11 @@ fn playback(level: LevelIndex, film: Replay) -> Frame {
   }
 
   draw_timeline(edit frame, film, report_row + 3)
+  if app.screen is :best_replay(_) and app.is_waiting(app.level) {
+    warning = "Enter drops the race\nwaiting in garden {app.level + 1}."
+    draw_lines(edit frame, panel.left, report_row + 3, warning, ink(palette.alarm))
+  }
+
   draw_keys(edit frame, [
     ("Space", if film.is_playing { "stop" } else { "play" }),
     ("←→", "step"),
@@ -257,7 +262,7 @@ fn current_screen(app: App) -> Frame {
   match app.screen {
     :title => title(app)
     :race => if app.race.now.ending() is some(ending) { outcome(app, ending) } else { play(app) }
-    :replay(film) | :best_replay(film) => playback(app.shown_level(), film)
+    :replay(film) | :best_replay(film) => playback(app, film)
   }
 }
 
