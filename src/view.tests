@@ -1105,6 +1105,22 @@ test "q asks for a helped best too, and a playing replay waits for the answer" {
   }
 }
 
+test "an answer that arrives together with q is only an answer" {
+  app = garden_after(1, "{slow_catch} n j {each("", "p", "?")}")
+  expect screen_after(app, each("qn", "q{escape}")) == screen_after(app, "")
+  expect has_quit_after(app, "qy") and not has_quit_after(app, "qny")
+}
+
+test "q goes by the size that the terminal has just been given" {
+  (from, to) = each((80, 79), (79, 80))
+  var app = garden_after(1, slow_catch), session = ui.Session.new((from, 24))
+  _ = render(edit session, edit app)
+  session.resize((to, 24))
+  session.send_keys("q")
+  expect render(edit session, edit app).contains(quit_question) == (to == 80)
+  expect session.has_quit() == (to == 79)
+}
+
 // With only two gardens, catches, questions and waiting races often meet in the same one.
 type EarlyLevel = Int where 0 <= it < 2
 
