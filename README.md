@@ -126,7 +126,8 @@ Only that last rule says that nothing panics or hangs. The others hold whenever 
 - Every garden can be won, its par is the quickest win, and all but the first need a trick. The
   tests search every way to play. So the proofs count a win's costs from the quickest win, and only
   the tests say that this is par.
-- Reading a garden from its drawing, and which of the other reasons a refused trick is given.
+- Reading a garden from its drawing, which of the other reasons a refused trick is given, and that a
+  refusal is cleared before it can go stale.
 - That each key does the action that's proved and nothing more, even when several arrive together,
   and that the game waits in a small terminal.
 - That `q` asks just when there's a best, on every screen, and that staying changes nothing.

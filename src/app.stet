@@ -312,6 +312,7 @@ pub fn App.toggle_block(edit self, neighbor: Neighbor) {
     if before.trick == block { none } else if before.allows(block) { block } else { before.trick },
     old @race,
   )
+  claim @refusal == if before.trick == block { none } else { before.refusal(block) }
   claim @level == old @level and @has_bests_of(old self)
 
   @choose_trick(if @race.now.trick == :block(neighbor) { none } else { :block(neighbor) })
