@@ -1,4 +1,5 @@
 # Reviews
+The three bugs in the reviews at e4ffe83 and fa852d8 have since been fixed.
 
 ## 2027-01-08, at e4ffe83
 One small bug, in how help is counted. Each case starts the program anew, and the spaces aren't
