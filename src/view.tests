@@ -11,10 +11,67 @@ import ./search { Move }
 import ./words
 
 const up = "\x1b[A"
-const escape = "\x1b"
-const right = "\x1b[C"
 const down = "\x1b[B"
+const right = "\x1b[C"
 const left = "\x1b[D"
+const escape = "\x1b"
+
+// A terminal on which these keys have been typed. The next `render` reads them.
+fn session_with(keys: Str, size: (Int, Int) = (80, 24)) -> ui.Session {
+  var session = ui.Session.new(size)
+  session.send_keys(keys, uses_alt: false)
+  session
+}
+
+fn render(edit session: ui.Session, edit app: App) -> Frame {
+  session.render((edit provider) => with ui.View = edit provider { show(edit app) })
+}
+
+// Returns the text on the screen after these keys are typed.
+fn type_keys(edit app: App, keys: Str, size: (Int, Int) = (80, 24)) -> Text {
+  var session = session_with(keys, size)
+  render(edit session, edit app).text()
+}
+
+// The same, but it leaves the caller's app as it was.
+fn screen_after(take app: App, keys: Str) -> Text { type_keys(edit app, keys) }
+
+fn has_quit_after(take app: App, keys: Str, size: (Int, Int) = (80, 24)) -> Bool {
+  var session = session_with(keys, size)
+  _ = render(edit session, edit app)
+  session.has_quit()
+}
+
+// Types the keys, and returns what's drawn then and at each beat of the replay, with its colors.
+fn frames_after(edit app: App, keys: Str, count: Size) -> List<Frame> {
+  var session = session_with(keys)
+  List.filled_by(count, _ => {
+    frame = render(edit session, edit app)
+    session.advance(replay_pace)
+    frame
+  })
+}
+
+// A route is the keys of a whole race. Its name ends in the number of its garden.
+const par_in_1 = "jjlljjlllk"
+const outvoted_par_in_1 = "jkkkjllllk"  // The lion is outvoted on its second step.
+const slow_in_1 = "jkkkjljlllkk"        // It takes 12 steps, since its seventh vote costs 2.
+const slowest_in_1 = "jkkkjljjlkkkkk"
+const sunset_in_1 = "kkkkkkkkkkkkkk"
+const par_in_2 = "gllkklljjll"
+const other_par_in_2 = "slllljkkkkl"  // It blocks Serpent and not Goat.
+const par_in_3 = "rkjllrklkllllk"
+const par_in_4 = "shkkrkkkkhhhjjjl"
+const slow_in_4 = "lshhkkrkkkkhhhjjjl"  // It takes 16 steps, since its first vote costs 2.
+const par_in_5 = "llrrjjjjgjjllkkllgkk"
+const sunset_in_5 = "gjjjjkkklllllllllljjj"  // Its first vote wastes a block, and loses the race.
+const par_in_6 = "rllkrllkglklkhhkkll"
+const par_in_7 = "llljlrrllgjjjjshhhrhj"
+const par_in_8 = "rljsllkgllkkkhhhhjhhsk"
+
+// Small gardens, for `app_in`.
+const crossing = "#.\nd^.HT"  // Goat wants to go west, and Serpent east.
+const corridor = "d.>....wT"  // A step to the west is a wrong turn.
 
 fn first_garden() -> App { App { ..App.new(), screen: :race } }
 
@@ -25,20 +82,113 @@ fn app_in(drawing: Str, daylight: Size = 9) -> App {
   }
 }
 
-fn render(edit session: ui.Session, edit app: App) -> Text {
-  session.render((edit provider) => with ui.View = edit provider { show(edit app) }).text()
+// Starts a garden from the list, where they're numbered from 1, and types all but the spaces.
+fn garden_after(number: Int, keys: Str) -> App {
+  var app = App.new()
+  _ = type_keys(edit app, "{"j".repeat(number - 1)}\r{keys.replace(" ", "")}")
+  app
 }
 
-// Returns the text on the screen after these keys are typed.
-fn type_keys(edit app: App, keys: Str, size: (Int, Int) = (80, 24)) -> Text {
-  var session = ui.Session.new(size)
-  session.send_keys(keys, uses_alt: false)
-  render(edit session, edit app)
+// The list points at garden 4, while the latest race is in garden 5.
+fn list_after_slow_in_4() -> App { garden_after(4, "{slow_in_4} \r {escape} {up}") }
+
+// Returns the step that's shown, and whether it's playing. Steps 2 and 4 are the wrong turns.
+fn replay_after(keys: Str) -> (Int, Bool) {
+  var app = app_in(corridor)
+  _ = type_keys(edit app, "llhlhlp{keys}")
+  :replay(film) = app.screen else panic("the replay isn't shown")
+  (film.at, film.is_playing)
 }
 
-fn screen_after(take app: App, keys: Str) -> Text { type_keys(edit app, keys) }
+// Asks before every vote, and casts the one that the screen names. Returns the keys of those votes.
+fn follow_hints(edit app: App, catch_step: Int) -> Text {
+  var typed = ""
+  while app.race.now.ending() is none {
+    screen = type_keys(edit app, "a")
+    (_, key) = [("↑", "k"), ("→", "l"), ("↓", "j"), ("←", "h")].first_where(
+      ((arrow, _)) => screen.contains("vote {arrow}. Catch on step {catch_step}.")
+    ) else panic("there's no hint of step {catch_step} in {screen}")
+    _ = type_keys(edit app, key)
+    typed.add(key)
+  }
 
-const crossing = "#.\nd^.HT"
+  expect app.race.now.ending() == :caught and app.race.steps.size == catch_step
+  typed
+}
+
+// What random play can press. It leaves out the keys that quit.
+table Press | key: Str {
+  north     | "k"
+  east      | "l"
+  south     | "j"
+  west      | "h"
+  goat      | "g"
+  serpent   | "s"
+  roar      | "r"
+  ask       | "a"
+  undo      | "u"
+  replay    | "p"
+  play      | " "
+  enter     | "\r"
+  escape    | "\x1b"
+  new_try   | "n"
+  rules     | "?"
+  long_dash | "llllllllllll"
+}
+
+// What random play can press before a vote.
+table TrickPress | keys: Str {
+  nothing        | ""
+  goat           | "g"
+  serpent        | "s"
+  roar           | "r"
+  next_roar      | "rr"
+}
+
+// Ways to win the first two gardens.
+table Win    | level: LevelIndex | keys: Str {
+  agreed     | 0                 | par_in_1
+  outvoted   | 0                 | outvoted_par_in_1
+  slow       | 0                 | slow_in_1
+  slowest    | 0                 | slowest_in_1
+  by_goat    | 1                 | par_in_2
+  by_serpent | 1                 | other_par_in_2
+}
+
+// With only two gardens, catches, questions and waiting races often meet in the same one.
+type EarlyLevel = Int where 0 <= it < 2
+
+// Things to do from a garden's line in the list.
+table Errand    | keys: Str {
+  vote          | "\rl"
+  ask           | "\ra"
+  ask_when_lost | "\rn{sunset_in_1}a"
+  ask_in_replay | "\rn{sunset_in_1}pja"
+  watch_best    | "p"
+  ask_in_best   | "pja"
+  play_on       | "pj\r"
+}
+
+// Random keys seldom catch a tail, so these mix them with longer runs of keys.
+type Deed = win(Win, is_hinted: Bool) | visit(EarlyLevel, Errand) | press(Press)
+
+// Returns the keys that lead from any screen to this garden's line in the list.
+fn keys_to_line(take app: App, level: LevelIndex) -> Text {
+  to_list = escape.repeat(3)
+  _ = type_keys(edit app, to_list)
+  to_list + "j".repeat((level - app.selected).floor_mod(levels.count))
+}
+
+fn Deed.keys(self, app: App) -> Text {
+  match self {
+    :win(win, is_hinted) => {
+      start = if is_hinted { "\rnalu" } else { "\rn" }
+      keys_to_line(app, win.level) + start + win.keys
+    }
+    :visit(level, errand) => keys_to_line(app, level) + errand.keys
+    :press(press) => press.key
+  }
+}
 
 test "the screen shows the chimera, its tail and the keys" {
   expect screen_after(first_garden(), "").contains(each("G L S", "~~~~§", "quit"))
@@ -80,14 +230,13 @@ test "no vote is cast while the terminal is too small" {
 }
 
 test "in a small terminal the replay waits, keys aren't kept for later, and q quits" {
-  var app = app_in(">......T"), session = ui.Session.new((79, 24))
+  var app = app_in(">......T"), session = session_with("l\r", (79, 24))
   before = type_keys(edit app, "lllp")
-  session.send_keys("l\r")
   _ = render(edit session, edit app)
   session.advance(5s)
   _ = render(edit session, edit app)
   session.resize((80, 24))
-  expect render(edit session, edit app) == before
+  expect render(edit session, edit app).text() == before
 
   session.resize((79, 24))
   session.send_keys("q")
@@ -154,14 +303,15 @@ test "the sun sets on the fourth vote after par" {
   expect screen_after(first_garden(), "k".repeat(14)).contains("The sun has set")
 }
 
-const first_win = "jjlljjlllk"
-const slow_catch = "jkkkjljlllkk"  // Its seventh vote costs 2 steps.
-
 test "Enter leads on after a catch, tries again after sunset, and otherwise does nothing" {
-  expect screen_after(first_garden(), first_win).contains("That took 10 steps, and par is 10.")
-  expect screen_after(first_garden(), "{first_win}\r").contains("2. The Rose Walk")
-  expect screen_after(first_garden(), "{"k".repeat(14)}\r") == screen_after(first_garden(), "")
+  expect screen_after(first_garden(), par_in_1).contains("That took 10 steps, and par is 10.")
+  expect screen_after(first_garden(), "{par_in_1}\r").contains("2. The Rose Walk")
+  expect screen_after(first_garden(), "{sunset_in_1}\r") == screen_after(first_garden(), "")
   expect screen_after(first_garden(), "j\r") == screen_after(first_garden(), "j")
+}
+
+test "Space does nothing in a garden" {
+  expect screen_after(app_in(crossing), " g l ") == screen_after(app_in(crossing), "gl")
 }
 
 test "n starts the garden afresh" {
@@ -195,13 +345,6 @@ test "the replay names who outvoted whom at the other steps too" {
   )
 }
 
-// Starts a garden from the list, where they're numbered from 1, and types all but the spaces.
-fn garden_after(number: Int, keys: Str) -> App {
-  var app = App.new()
-  _ = type_keys(edit app, "{"j".repeat(number - 1)}\r{keys.replace(" ", "")}")
-  app
-}
-
 // Steps through the whole replay, and returns what it says of each wrong turn.
 fn blamed_in(take app: App) -> List<Text> {
   screens = List.filled_by(
@@ -223,10 +366,8 @@ test "a win at par has no wrong turn, even where the lion is outvoted" {
     .contains(each("Replay 6 of 16.\n", "Goat and Serpent outvoted Lion"))
 }
 
-const wasted_block = "gj j j j k k k l l l l l l l l l l j j j"
-
 test "a wasted block loses the race, and no vote after it is blamed" {
-  app = garden_after(5, wasted_block)
+  app = garden_after(5, sunset_in_5)
   blame = "Replay 1 of 20. Wrong turn: it lost the race."
   expect blamed_in(app) == [blame]
   expect screen_after(app, "").contains(each("The sun has set", "with 1 wrong turn."))
@@ -234,11 +375,8 @@ test "a wasted block loses the race, and no vote after it is blamed" {
     .contains(each(blame, "Lion and Goat outvoted Serpent", "Space play", "\n !\n"))
 }
 
-const slow_win = "l sh h k k rk k k k h h h j j j l"
-const quick_win = "shkkrkkkkhhhjjjl"
-
 test "a slower win is put down to the vote that cost the steps" {
-  app = garden_after(4, slow_win)
+  app = garden_after(4, slow_in_4)
   expect blamed_in(app) == ["Replay 1 of 16. Wrong turn: it cost 2 steps."]
   expect screen_after(app, "")
     .contains(each("That took 16 steps, and par is 14.", "with 1 wrong turn."))
@@ -279,12 +417,8 @@ test "the replay shows the lion's tricks, and leaves the race as it was" {
   expect screen_after(app_in(crossing), "hkplhp") == screen_after(app_in(crossing), "hk")
 }
 
-// A step to the west is a wrong turn.
-const corridor = "d.>....wT"
-
 test "the replay plays by itself as far as the first wrong turn" {
-  var app = app_in(corridor), session = ui.Session.new((80, 24)), shown = List<Int>()
-  session.send_keys("llhlp")
+  var app = app_in(corridor), session = session_with("llhlp"), shown = List<Int>()
   for _ in 0..5 {
     _ = render(edit session, edit app)
     if app.screen is :replay(film) { shown.push(film.at) }
@@ -292,14 +426,6 @@ test "the replay plays by itself as far as the first wrong turn" {
   }
 
   expect shown == [0, 1, 2, 2, 2]
-}
-
-// Returns the step that's shown, and whether it's playing. Steps 2 and 4 are the wrong turns.
-fn replay_after(keys: Str) -> (Int, Bool) {
-  var app = app_in(corridor)
-  _ = type_keys(edit app, "llhlhlp{keys}")
-  :replay(film) = app.screen else panic("the replay isn't shown")
-  (film.at, film.is_playing)
 }
 
 test replay_after {
@@ -335,7 +461,7 @@ test "Enter in the replay goes back to that vote, with its daylight and tricks" 
 }
 
 test "u does what Enter on the replay's last step does, even after sunset or a catch" {
-  (number, keys) = each((5, "l l rrj"), (5, "l l r"), (1, "j g"), (5, wasted_block), (4, slow_win))
+  (number, keys) = each((5, "l l rrj"), (5, "l l r"), (1, "j g"), (5, sunset_in_5), (4, slow_in_4))
   app = garden_after(number, keys)
   expect screen_after(app, "").contains("u undo")
   expect screen_after(app, "u") == screen_after(app, "p{"l".repeat(20)}\r")
@@ -347,7 +473,7 @@ test "with no vote on record, u leaves even a trick or a refusal alone" {
 }
 
 test "taking back a catch leaves its best, and the race can wait again" {
-  var app = garden_after(1, first_win)
+  var app = garden_after(1, par_in_1)
   expect type_keys(edit app, "u").contains(each("Sunset in 5 steps", "g/s block"))
   expect type_keys(edit app, escape).contains("10  10 * waiting\n")
 }
@@ -389,29 +515,29 @@ test "starting another garden drops the race that was waiting" {
 }
 
 test "a race waits even after sunset, and Enter there starts afresh" {
-  var app = garden_after(5, wasted_block)
+  var app = garden_after(5, sunset_in_5)
   expect waiting_on(type_keys(edit app, escape)) == [5]
   expect type_keys(edit app, "\r").contains(each("The sun has set", "with 1 wrong turn."))
   expect type_keys(edit app, "\r") == screen_after(garden_after(5, ""), "")
 }
 
 test "a race doesn't wait after a catch, or with no vote on record" {
-  var app = garden_after(4, each(slow_win, "r", "lp\r", "ln"))
+  var app = garden_after(4, each(slow_in_4, "r", "lp\r", "ln"))
   expect waiting_on(type_keys(edit app, escape)) == []
   expect type_keys(edit app, "\r") == screen_after(garden_after(4, ""), "")
 }
 
 test "the list shows a garden's best, whether or not a race waits there" {
-  var app = garden_after(4, slow_win)
+  var app = garden_after(4, slow_in_4)
   expect type_keys(edit app, escape).contains("Terrace      14  16\n")
   expect type_keys(edit app, "\rl{escape}").contains("Terrace      14  16   waiting\n")
-  expect screen_after(garden_after(1, first_win), "nj{escape}").contains("10  10 * waiting\n")
+  expect screen_after(garden_after(1, par_in_1), "nj{escape}").contains("10  10 * waiting\n")
 }
 
 test "the title page keeps each garden's quickest catch" {
   var app = App.new()
   app.best[0] = best_of(each(10, 12))
-  expect type_keys(edit app, "\r{first_win}{escape}").contains("10  10 *")
+  expect type_keys(edit app, "\r{par_in_1}{escape}").contains("10  10 *")
 
   var slower = App { ..app_in(">...T"), best: [best_of(3); levels.count] }
   _ = type_keys(edit slower, "llll")
@@ -420,23 +546,14 @@ test "the title page keeps each garden's quickest catch" {
 
 test "a catch that only equals a best of its kind doesn't take its place" {
   help = each("", "a g")
-  var app = garden_after(2, "{help} sl l l l j k k k k l")
+  var app = garden_after(2, "{help} {other_par_in_2}")
   first = app.race
-  expect type_keys(edit app, "n{help}gllkklljjll").contains("That took 10 steps")
+  expect type_keys(edit app, "n{help}{par_in_2}").contains("That took 10 steps")
   expect (app.best[1] else app.helped_best[1])?.race == first
 }
 
 test "the whole game can be played through at par" {
-  wins = [
-    first_win,
-    "gllkklljjll",
-    "rkjllrklkllllk",
-    "shkkrkkkkhhhjjjl",
-    "llrrjjjjgjjllkkllgkk",
-    "rllkrllkglklkhhkkll",
-    "llljlrrllgjjjjshhhrhj",
-    "rljsllkgllkkkhhhhjhhsk",
-  ]
+  wins = [par_in_1, par_in_2, par_in_3, par_in_4, par_in_5, par_in_6, par_in_7, par_in_8]
   var app = App.new()
   expect type_keys(edit app, "\r{wins.join("\r")}\r").contains("All caught!")
   for index, level in levels.all { expect app.best[index]?.score() == level.par }
@@ -480,22 +597,6 @@ test "the second page of the rules says when playing on is helped, and that a wa
 test "a catch shows in the garden and in the replay" {
   expect screen_after(app_in(">.T"), "ll").contains(each("G L S", "~~~~§"))
   expect screen_after(app_in(">.T"), "llpl").contains("All three agreed: →, onto the tail!")
-}
-
-// Asks before every vote, and casts the one that the screen names. Returns the keys of those votes.
-fn follow_hints(edit app: App, catch_step: Int) -> Text {
-  var typed = ""
-  while app.race.now.ending() is none {
-    screen = type_keys(edit app, "a")
-    (_, key) = [("↑", "k"), ("→", "l"), ("↓", "j"), ("←", "h")].first_where(
-      ((arrow, _)) => screen.contains("vote {arrow}. Catch on step {catch_step}.")
-    ) else panic("there's no hint of step {catch_step} in {screen}")
-    _ = type_keys(edit app, key)
-    typed.add(key)
-  }
-
-  expect app.race.now.ending() == :caught and app.race.steps.size == catch_step
-  typed
 }
 
 test "a hint readies its trick and spends nothing, and the hints lead to the catch" {
@@ -586,7 +687,7 @@ test "a lost race is only called lost when I ask, and asking again goes back to 
 }
 
 test "I can ask after sunset, and a only goes back while its offer is shown" {
-  var app = garden_after(5, wasted_block)
+  var app = garden_after(5, sunset_in_5)
   offer = "No catch is left. Press a again to redo step 1."
   told = type_keys(edit app, "a")
   for text in [offer, "The sun has set", "a hint"] { expect told.contains(text) }
@@ -598,7 +699,7 @@ test "I can ask after sunset, and a only goes back while its offer is shown" {
   expect again.contains("Sunset in 1 step ") and again.contains(offer)
   back = type_keys(edit app, "a")
   for text in ["Sunset in 20 steps", "2 blocks", "1 roar"] { expect back.contains(text) }
-  expect type_keys(edit app, "llrrjjjjgjjllkkllgkk").contains("That took 16 steps with help")
+  expect type_keys(edit app, par_in_5).contains("That took 16 steps with help")
 }
 
 test "asking in a lost race leaves my trick alone, and a trick's key clears the answer" {
@@ -609,7 +710,7 @@ test "asking in a lost race leaves my trick alone, and a trick's key clears the 
 }
 
 test "a adds a better vote to a wrong turn, which still shows all that really happened" {
-  var app = garden_after(4, slow_win)
+  var app = garden_after(4, slow_in_4)
   caught = type_keys(edit app, "")
   expect type_keys(edit app, "a") == caught
 
@@ -653,16 +754,16 @@ test "a pauses the replay at a wrong turn, and does nothing at another step" {
 }
 
 test "help after a catch leaves that catch alone, but the race's next one is helped" {
-  var app = garden_after(4, slow_win)
+  var app = garden_after(4, slow_in_4)
   caught = type_keys(edit app, "")
   expect caught.contains("That took 16 steps, and par is 14.")
   expect type_keys(edit app, "apa{right}{left}{escape}{each("", "l")}") == caught
   expect app.helped_best[3] is none
 
-  expect type_keys(edit app, "p\r{quick_win}").contains("That took 14 steps with help, and par")
+  expect type_keys(edit app, "p\r{par_in_4}").contains("That took 14 steps with help, and par")
   both = type_keys(edit app, "u{escape}")
   expect both.contains("Terrace      14  16 (14) waiting\n") and both.contains("( ) with help")
-  starred = type_keys(edit app, "\rn{quick_win}{escape}")
+  starred = type_keys(edit app, "\rn{par_in_4}{escape}")
   expect starred.contains("Terrace      14  14 *\n") and not starred.contains("with help")
 }
 
@@ -679,30 +780,29 @@ test "u isn't help, and nor is an a that shows nothing" {
 
 // The keys have to leave the first garden at its start.
 fn is_helped_after(keys: Str) -> Bool {
-  screen = screen_after(garden_after(1, keys), first_win)
+  screen = screen_after(garden_after(1, keys), par_in_1)
   expect screen.contains("That took 10 steps")
   screen.contains("with help")
 }
 
 test "waiting or going back doesn't undo help, and starting afresh does" {
-  sunset = "k".repeat(14)
   expect is_helped_after(
-    each("a g", "a j u", "a j p\r", "a j {escape}\r u", "{sunset} a {"u".repeat(14)}")
+    each("a g", "a j u", "a j p\r", "a j {escape}\r u", "{sunset_in_1} a {"u".repeat(14)}")
   )
-  expect not is_helped_after(each("a n", "a {escape}\r", "{sunset} a \r"))
+  expect not is_helped_after(each("a n", "a {escape}\r", "{sunset_in_1} a \r"))
 }
 
 test "each kind of best only gives way to a quicker catch of its own kind" {
-  var app = garden_after(4, "a s {slow_win}")
+  var app = garden_after(4, "a s {slow_in_4}")
   expect (app.best[3]?.score(), app.helped_best[3]?.score()) == (none, 16)
   _ = type_keys(edit app, "n")
   _ = follow_hints(edit app, 14)
-  _ = type_keys(edit app, "nas{slow_win}n{slow_win}")
+  _ = type_keys(edit app, "nas{slow_in_4}n{slow_in_4}")
   expect (app.best[3]?.score(), app.helped_best[3]?.score()) == (16, 14)
 }
 
 test "the hints win every garden at par, which counts as all caught but earns no star" {
-  var app = garden_after(1, "{first_win}\r")
+  var app = garden_after(1, "{par_in_1}\r")
   for level in levels.all[1..] {
     _ = follow_hints(edit app, level.par)
     _ = type_keys(edit app, "\r")
@@ -711,25 +811,6 @@ test "the hints win every garden at par, which counts as all caught but earns no
   list = type_keys(edit app, "")
   expect list.contains("All caught!") and list.count("*") == 1 and list.count("- (") == 7
   for line in pages.story.lines() { expect list.contains(line) }
-}
-
-table Press | key: Str {
-  north     | "k"
-  east      | "l"
-  south     | "j"
-  west      | "h"
-  goat      | "g"
-  serpent   | "s"
-  roar      | "r"
-  ask       | "a"
-  undo      | "u"
-  replay    | "p"
-  play      | " "
-  enter     | "\r"
-  escape    | "\x1b"
-  new_try   | "n"
-  rules     | "?"
-  long_dash | "llllllllllll"
 }
 
 test "whatever is pressed, each step on record follows from the one before" (
@@ -849,18 +930,16 @@ test "no key but Enter changes the race from the replay of a good vote" {
   expect app.race == race
 }
 
-type TrickKeys = Int where 0 <= it < 5
-
 test "the arrows on the screen are the votes that are cast" (
   level: LevelIndex,
-  moves: [(TrickKeys, Direction); 22],
+  moves: [(TrickPress, Direction); 22],
 ) {
   var app = App.new()
   app.enter(level)
   for (trick, lion) in moves {
     if app.race.now.ending() is not none { break }
 
-    screen = type_keys(edit app, ["", "g", "s", "r", "rr"][trick])
+    screen = type_keys(edit app, trick.keys)
     app.vote(lion)
     step = app.race.steps.last() else panic("the vote wasn't recorded")
     expect screen.contains("Goat {words.arrow(step.ballot.goat)}")
@@ -872,23 +951,12 @@ test "p in the list does nothing unless that garden has a catch" {
   expect screen_after(App.new(), "").contains("p replay best")
   expect screen_after(App.new(), "p") == screen_after(App.new(), "")
 
-  app = garden_after(1, "{first_win} {escape} {down}")
+  app = garden_after(1, "{par_in_1} {escape} {down}")
   expect screen_after(app, "p") == screen_after(app, "")
 }
 
-// Types the keys, and returns what's drawn then and at each beat of the replay, with its colors.
-fn frames_after(edit app: App, keys: Str, count: Size) -> List<Frame> {
-  var session = ui.Session.new((80, 24))
-  session.send_keys(keys, uses_alt: false)
-  List.filled_by(count, _ => {
-    frame = session.render((edit provider) => with ui.View = edit provider { show(edit app) })
-    session.advance(replay_pace)
-    frame
-  })
-}
-
 test "a best's replay plays by itself to the catch, and Esc or p returns to the list" {
-  var app = garden_after(1, "{first_win} {escape} {down} p {up}")
+  var app = garden_after(1, "{par_in_1} {escape} {down} p {up}")
   for index, frame in frames_after(edit app, "p", 10) {
     expect frame.text().contains("Replay {index + 1} of 10.")
     expect frame.text().contains("onto the tail!") == (index == 9)
@@ -897,11 +965,8 @@ test "a best's replay plays by itself to the catch, and Esc or p returns to the 
   expect type_keys(edit app, each("p", escape)).contains("> 1. The Kitchen Garden      10  10 *\n")
 }
 
-// The list points at garden 4, while the latest race is in garden 5.
-fn list_after_slow_win() -> App { garden_after(4, "{slow_win} \r {escape} {up}") }
-
 test "a best's replay outlasts its race, and waits behind the rules" {
-  var app = list_after_slow_win()
+  var app = list_after_slow_in_4()
   opened = type_keys(edit app, "p")
   for text in [
     "4. The Sunken Terrace",
@@ -918,7 +983,7 @@ test "a best's replay outlasts its race, and waits behind the rules" {
 }
 
 test "a best's replay looks and plays as it did from the catch screen" (presses: [Press; 8]) {
-  var caught = garden_after(4, slow_win), listed = list_after_slow_win()
+  var caught = garden_after(4, slow_in_4), listed = list_after_slow_in_4()
   staying = presses.filter(press => press is not :replay | :escape | :enter)
   for press in [Press.replay] + staying {
     expect frames_after(edit listed, press.key, 2).map(frame => frame.runs())
@@ -927,29 +992,26 @@ test "a best's replay looks and plays as it did from the catch screen" (presses:
 }
 
 test "of two equal catches, the list replays the first" {
-  expect screen_after(garden_after(2, "sl l l l j k k k k l n gl l k k l l j j l l {escape}"), "p")
+  expect screen_after(garden_after(2, "{other_par_in_2} n {par_in_2} {escape}"), "p")
     .contains(each("Replay 1 of 10.", "Lion blocks Serpent's view.", "[→]→ → → ↓ ↑ ↑ ↑ ↑ →\n"))
 }
 
-// This is as quick as `first_win`, but the lion is outvoted on its second step.
-const outvoted_win = "jkkkjllllk"
-
 test "of an equal helped and unhelped best, the list replays the unhelped one" {
-  keys = each("{outvoted_win} n a {first_win}", "a {first_win} n {outvoted_win}")
+  keys = each("{outvoted_par_in_1} n a {par_in_1}", "a {par_in_1} n {outvoted_par_in_1}")
   expect screen_after(garden_after(1, keys), "{escape}p{right}").contains("outvoted Lion: ↓")
 }
 
 test "the list replays a helped catch if it's the only one" {
-  expect screen_after(garden_after(1, "a {first_win}"), "{escape}p").contains("Replay 1 of 10.")
+  expect screen_after(garden_after(1, "a {par_in_1}"), "{escape}p").contains("Replay 1 of 10.")
 }
 
 test "a shows a better vote in a best's replay" {
-  expect screen_after(list_after_slow_win(), "pa").contains("Better: block Serpent and vote ←.")
+  expect screen_after(list_after_slow_in_4(), "pa").contains("Better: block Serpent and vote ←.")
 }
 
 test "watching a best, and even asking there, changes nothing in the race that waits" {
   (start, to_best, back) = each(("n", "", ""), ("\r", up, down))
-  var app = garden_after(4, "{slow_win} {start} l l {each("r", "rl r", "a")}")
+  var app = garden_after(4, "{slow_in_4} {start} l l {each("r", "rl r", "a")}")
   (screen, before) = (type_keys(edit app, ""), app)
   expect type_keys(edit app, "{escape}{to_best}pa").contains("Better:")
   expect waiting_on(type_keys(edit app, "{right}{escape}")) == [before.level + 1]
@@ -957,16 +1019,16 @@ test "watching a best, and even asking there, changes nothing in the race that w
 }
 
 test "Enter in a best's replay plays on in that garden, and a quicker catch takes its place" {
-  var app = list_after_slow_win()
+  var app = list_after_slow_in_4()
   expect type_keys(edit app, "p\r") == screen_after(garden_after(4, ""), "")
-  expect type_keys(edit app, quick_win).contains("That took 14 steps, and par is 14.")
+  expect type_keys(edit app, par_in_4).contains("That took 14 steps, and par is 14.")
   expect type_keys(edit app, "\r") == screen_after(garden_after(5, ""), "")
   expect type_keys(edit app, "{escape}{up}").contains("Terrace      14  14 *\n")
   expect type_keys(edit app, "p").contains(each("Replay 1 of 14.", "Lion blocks Serpent's view."))
 }
 
 test "playing on from a best has the earlier votes on record, and leaves its replay whole" {
-  var app = garden_after(5, "l l rrj j j j gj j l l k k l l gk k \r {escape} {up}")
+  var app = garden_after(5, "{par_in_5} \r {escape} {up}")
   expect type_keys(edit app, "p{right.repeat(6)}").contains("Replay 7 of 16.")
   resumed = type_keys(edit app, "\r")
   for text in ["5. The Orangery", "Sunset in 14 steps", "2 blocks", "0 roars"] {
@@ -982,7 +1044,7 @@ test "playing on from a best has the earlier votes on record, and leaves its rep
 }
 
 test "playing on from a best drops the race that was waiting, and can wait in its turn" {
-  var app = garden_after(4, "{slow_win} {each("\r l {escape} {up}", "n k {escape}")}")
+  var app = garden_after(4, "{slow_in_4} {each("\r l {escape} {up}", "n k {escape}")}")
   resumed = type_keys(edit app, "p{right}\r")
   expect app.race == garden_after(4, "l").race
   expect waiting_on(type_keys(edit app, escape)) == [4]
@@ -991,52 +1053,41 @@ test "playing on from a best drops the race that was waiting, and can wait in it
 
 test "playing on from a helped catch is helped, even from before the help came" {
   app = garden_after(1, "j j l l a j j l l l k n {escape}")
-  expect screen_after(app, "p\r{first_win}{escape}").contains("10  - (10)\n")
+  expect screen_after(app, "p\r{par_in_1}{escape}").contains("10  - (10)\n")
 }
 
 test "playing on from an unhelped catch is helped if a later race there was" {
-  app = garden_after(4, "{slow_win} n {each("a h", "l p a p")} {escape}")
+  app = garden_after(4, "{slow_in_4} n {each("a h", "l p a p")} {escape}")
   expect app.race.is_helped
-  expect screen_after(app, "p\r{quick_win}")
-    .contains("That took 14 steps with help, and par is 14.")
+  expect screen_after(app, "p\r{par_in_4}").contains("That took 14 steps with help, and par is 14.")
 }
 
 test "a better vote in a catch's replay makes playing on helped, and leaves that best as it was" {
-  app = garden_after(4, slow_win)
+  app = garden_after(4, slow_in_4)
   asked = each("{escape}pa", "{escape}pa{right}{left}", "{escape}papp", "pa{escape}{escape}p")
   expect screen_after(app, "{asked}{escape}").contains("Terrace      14  16\n")
-  expect screen_after(app, "{asked}\r{quick_win}{escape}").contains("Terrace      14  16 (14)\n")
-  expect screen_after(app, "{asked}\rn{quick_win}{escape}").contains("Terrace      14  14 *\n")
+  expect screen_after(app, "{asked}\r{par_in_4}{escape}").contains("Terrace      14  16 (14)\n")
+  expect screen_after(app, "{asked}\rn{par_in_4}{escape}").contains("Terrace      14  14 *\n")
 }
 
 test "an a that shows nothing in a best's replay isn't help" {
-  expect screen_after(list_after_slow_win(), "p{right}a{left}\r{quick_win}")
+  expect screen_after(list_after_slow_in_4(), "p{right}a{left}\r{par_in_4}")
     .contains("That took 14 steps, and par is 14.")
 }
 
 test "the list replays the lowest best on the line, as each kind overtakes the other" {
-  var app = garden_after(1, "j k k k j l j l l l k k {escape}")
+  var app = garden_after(1, "{slow_in_1} {escape}")
   for frame in frames_after(edit app, "p", 9)[6..] {
     expect frame.text().contains("Replay 7 of 12. Wrong turn: it cost 2 steps.")
   }
 
   expect type_keys(edit app, "a").contains("Better: vote →.")
-  expect type_keys(edit app, "{escape}\ra{first_win}{escape}").contains("10  12 (10)\n")
+  expect type_keys(edit app, "{escape}\ra{par_in_1}{escape}").contains("10  12 (10)\n")
   helped = type_keys(edit app, "p{right}")
   expect helped.contains("Replay 2 of 10.") and helped.contains("All three agreed: ↓")
-  expect type_keys(edit app, "{escape}\r{outvoted_win}{escape}").contains("10  10 *\n")
+  expect type_keys(edit app, "{escape}\r{outvoted_par_in_1}{escape}").contains("10  10 *\n")
   expect type_keys(edit app, "p{right}")
     .contains(each("Replay 2 of 10.", "Goat and Serpent outvoted Lion: ↓"))
-}
-
-// Ways to win the first two gardens.
-table Win    | level: LevelIndex | keys: Str {
-  agreed     | 0                 | first_win
-  outvoted   | 0                 | outvoted_win
-  slow       | 0                 | slow_catch
-  slowest    | 0                 | "jkkkjljjlkkkkk"
-  by_goat    | 1                 | "gllkklljjll"
-  by_serpent | 1                 | "slllljkkkkl"
 }
 
 // Types one key at a time, and adds each catch to its garden's list.
@@ -1082,7 +1133,7 @@ const quit_question = " Quit and lose your bests? y quit  n stay"
 fn with_question(screen: Str) -> Text { screen.replace(screen.lines()[23], quit_question) }
 
 test "with a best, q asks first, and only n or Esc takes the question away" {
-  var app = garden_after(1, "{slow_catch} n j j a")
+  var app = garden_after(1, "{slow_in_1} n j j a")
   before = type_keys(edit app, "")
   expect before.contains("Sunset in 12 steps") and before.contains("Hint: ")
   for key in ["q", "q", "j", "u", "?", "\r"] {
@@ -1093,7 +1144,7 @@ test "with a best, q asks first, and only n or Esc takes the question away" {
 }
 
 test "q asks for a helped best too, and a playing replay waits for the answer" {
-  var app = garden_after(1, "a {first_win} {escape}")
+  var app = garden_after(1, "a {par_in_1} {escape}")
   asked = type_keys(edit app, "q")
   expect asked.contains("10  - (10)\n") and asked.contains(quit_question)
   for frame in frames_after(edit app, "npq", 4) {
@@ -1106,61 +1157,19 @@ test "q asks for a helped best too, and a playing replay waits for the answer" {
 }
 
 test "an answer that arrives together with q is only an answer" {
-  app = garden_after(1, "{slow_catch} n j {each("", "p", "?")}")
+  app = garden_after(1, "{slow_in_1} n j {each("", "p", "?")}")
   expect screen_after(app, each("qn", "q{escape}")) == screen_after(app, "")
   expect has_quit_after(app, "qy") and not has_quit_after(app, "qny")
 }
 
 test "q goes by the size that the terminal has just been given" {
   (from, to) = each((80, 79), (79, 80))
-  var app = garden_after(1, slow_catch), session = ui.Session.new((from, 24))
+  var app = garden_after(1, slow_in_1), session = session_with("", (from, 24))
   _ = render(edit session, edit app)
   session.resize((to, 24))
   session.send_keys("q")
-  expect render(edit session, edit app).contains(quit_question) == (to == 80)
+  expect render(edit session, edit app).text().contains(quit_question) == (to == 80)
   expect session.has_quit() == (to == 79)
-}
-
-// With only two gardens, catches, questions and waiting races often meet in the same one.
-type EarlyLevel = Int where 0 <= it < 2
-
-// Things to do from a garden's line in the list.
-table Errand    | keys: Str {
-  vote          | "\rl"
-  ask           | "\ra"
-  ask_when_lost | "\rnkkkkkkkkkkkkkka"
-  ask_in_replay | "\rnkkkkkkkkkkkkkkpja"
-  watch_best    | "p"
-  ask_in_best   | "pja"
-  play_on       | "pj\r"
-}
-
-// Random keys seldom catch a tail, so these mix them with longer runs of keys.
-type Deed = win(Win, is_hinted: Bool) | visit(EarlyLevel, Errand) | press(Press)
-
-// Returns the keys that lead from any screen to this garden's line in the list.
-fn keys_to_line(take app: App, level: LevelIndex) -> Text {
-  to_list = escape.repeat(3)
-  _ = type_keys(edit app, to_list)
-  to_list + "j".repeat((level - app.selected).floor_mod(levels.count))
-}
-
-fn Deed.keys(self, app: App) -> Text {
-  match self {
-    :win(win, is_hinted) => {
-      start = if is_hinted { "\rnalu" } else { "\rn" }
-      keys_to_line(app, win.level) + start + win.keys
-    }
-    :visit(level, errand) => keys_to_line(app, level) + errand.keys
-    :press(press) => press.key
-  }
-}
-
-fn has_quit_after(take app: App, keys: Str, size: (Int, Int) = (80, 24)) -> Bool {
-  var session = ui.Session.new(size)
-  session.send_keys(keys, uses_alt: false)
-  _ = render(edit session, edit app)
-  session.has_quit()
 }
 
 test "after any catch, on any screen, only q and then y quits, and staying changes nothing" (
@@ -1192,12 +1201,12 @@ test "after any catch, on any screen, only q and then y quits, and staying chang
 test "no help since a catch is shaken off by playing on from its best" {
   help = each(
     "u u u u u u a",
-    "n a {slow_catch} p {down} a {escape}",
+    "n a {slow_in_1} p {down} a {escape}",
     "u p {down} a p",
     "n a",
-    "n {"k".repeat(14)} a",
+    "n {sunset_in_1} a",
   )
-  var app = garden_after(1, "{slow_catch} {help}")
+  var app = garden_after(1, "{slow_in_1} {help}")
   expect type_keys(edit app, escape).contains("Garden      10  12")
   expect type_keys(edit app, "p{down}\rlllk")
     .contains("That took 10 steps with help, and par is 10.")
@@ -1205,19 +1214,19 @@ test "no help since a catch is shaken off by playing on from its best" {
 }
 
 test "help in another garden doesn't count when playing on from a best" {
-  var app = garden_after(1, "{slow_catch} \r")
+  var app = garden_after(1, "{slow_in_1} \r")
   expect type_keys(edit app, "a").contains("Hint: ")
   expect type_keys(edit app, "{escape}{up}p{down}\rlllk{escape}").contains("10  10 *\n")
 }
 
 test "help from before a catch's fresh start doesn't count when playing on from it" {
-  var app = garden_after(1, "{slow_catch} n a n {first_win}")
+  var app = garden_after(1, "{slow_in_1} n a n {par_in_1}")
   expect type_keys(edit app, escape).contains("10  10 *\n")
-  expect type_keys(edit app, "p{left}\r{first_win}").contains("That took 10 steps, and par is 10.")
+  expect type_keys(edit app, "p{left}\r{par_in_1}").contains("That took 10 steps, and par is 10.")
 }
 
 test "a better vote in a best's replay isn't help for a race that waits at that very vote" {
-  var app = garden_after(1, "{slow_catch} {escape} p {down} \r {escape}")
+  var app = garden_after(1, "{slow_in_1} {escape} p {down} \r {escape}")
   expect type_keys(edit app, "p{down}a").contains("Better: vote →.")
   expect type_keys(edit app, "{escape}\rlllk{escape}").contains("10  10 *\n")
 }
@@ -1283,7 +1292,7 @@ test "only the head that my roar tempts is said to see because of it" {
 
 test "the reason for refusing a block agrees with what the panel shows of that head" (
   garden: SmallGarden,
-  moves: [(TrickKeys, Direction); 4],
+  moves: [(TrickPress, Direction); 4],
 ) {
   var app = App { ..first_garden(), race: Race(garden.start()) }
   for (trick, lion) in moves {
@@ -1299,7 +1308,7 @@ test "the reason for refusing a block agrees with what the panel shows of that h
       }
     }
 
-    _ = type_keys(edit app, ["", "g", "s", "r", "rr"][trick])
+    _ = type_keys(edit app, trick.keys)
     app.vote(lion)
     expect not screen_after(app, "").contains(sees_nothing)
   }
@@ -1313,7 +1322,7 @@ fn warned_of(screen: Str) -> Int? {
 }
 
 test "a best's replay says which waiting race Enter drops, and a race's own replay doesn't" {
-  var app = garden_after(1, slow_catch)
+  var app = garden_after(1, slow_in_1)
   for keys in ["{escape}p", "{escape}jjjj\rllp"] {
     screen = type_keys(edit app, keys)
     expect screen.contains("Replay 1 of") and not screen.contains("waiting")
@@ -1325,14 +1334,14 @@ test "a best's replay says which waiting race Enter drops, and a race's own repl
 }
 
 test "a best's replay tells of a race that waits in the same garden, beside a better vote" {
-  screen = screen_after(garden_after(1, "{slow_catch} {escape} p {down} \r {escape}"), "p{down}a")
+  screen = screen_after(garden_after(1, "{slow_in_1} {escape} p {down} \r {escape}"), "p{down}a")
   expect screen.contains("Better: vote →.") and warned_of(screen) == 1
 }
 
 test "a race that waits is only ever dropped from a screen that names it" (
   rounds: [(Deed, Deed, EarlyLevel); 3],
 ) {
-  var app = garden_after(1, "{slow_catch} \r {Win.by_goat.keys} \r l")
+  var app = garden_after(1, "{slow_in_1} \r {par_in_2} \r l")
   deeds = rounds.flat_map(((first, second, level)) => [first, second, :visit(level, :watch_best)])
   for deed in deeds {
     screen = type_keys(edit app, deed.keys(app))
