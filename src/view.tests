@@ -1,40 +1,39 @@
-// A Session runs the view with no terminal.
+// What the tests in view/ share. They press keys and read the screen, with no terminal.
 import extra/tui { Frame }
 import ./best { Best }
 import ./chase { Allowance, Chase }
 import ./garden { Plan }
-import ./helpers { SmallGarden, best_of, fewest_steps }
+import ./helpers { best_of, fewest_steps }
 import ./levels { LevelIndex }
-import ./pages { RulesPage }
+import ./pages
 import ./race { Race }
 import ./search { Move }
-import ./words
 
-const up = "\x1b[A"
-const down = "\x1b[B"
-const right = "\x1b[C"
-const left = "\x1b[D"
-const escape = "\x1b"
+pub const up = "\x1b[A"
+pub const down = "\x1b[B"
+pub const right = "\x1b[C"
+pub const left = "\x1b[D"
+pub const escape = "\x1b"
 
 // A terminal on which these keys have been typed. The next `render` reads them.
-fn session_with(keys: Str, size: (Int, Int) = (80, 24)) -> ui.Session {
+pub fn session_with(keys: Str, size: (Int, Int) = (80, 24)) -> ui.Session {
   var session = ui.Session.new(size)
   session.send_keys(keys, uses_alt: false)
   session
 }
 
-fn render(edit session: ui.Session, edit app: App) -> Frame {
+pub fn render(edit session: ui.Session, edit app: App) -> Frame {
   session.render((edit provider) => with ui.View = edit provider { show(edit app) })
 }
 
 // Returns the text on the screen after these keys are typed.
-fn type_keys(edit app: App, keys: Str, size: (Int, Int) = (80, 24)) -> Text {
+pub fn type_keys(edit app: App, keys: Str, size: (Int, Int) = (80, 24)) -> Text {
   var session = session_with(keys, size)
   render(edit session, edit app).text()
 }
 
 // The same, but it leaves the caller's app as it was.
-fn screen_after(take app: App, keys: Str) -> Text { type_keys(edit app, keys) }
+pub fn screen_after(take app: App, keys: Str) -> Text { type_keys(edit app, keys) }
 
 fn has_quit_after(take app: App, keys: Str, size: (Int, Int) = (80, 24)) -> Bool {
   var session = session_with(keys, size)
@@ -53,29 +52,29 @@ fn frames_after(edit app: App, keys: Str, count: Size) -> List<Frame> {
 }
 
 // A route is the keys of a whole race. Its name ends in the number of its garden.
-const par_in_1 = "jjlljjlllk"
+pub const par_in_1 = "jjlljjlllk"
 const outvoted_par_in_1 = "jkkkjllllk"  // The lion is outvoted on its second step.
 const slow_in_1 = "jkkkjljlllkk"        // It takes 12 steps, since its seventh vote costs 2.
 const slowest_in_1 = "jkkkjljjlkkkkk"
-const sunset_in_1 = "kkkkkkkkkkkkkk"
-const par_in_2 = "gllkklljjll"
+pub const sunset_in_1 = "kkkkkkkkkkkkkk"
+pub const par_in_2 = "gllkklljjll"
 const other_par_in_2 = "slllljkkkkl"  // It blocks Serpent and not Goat.
-const par_in_3 = "rkjllrklkllllk"
-const par_in_4 = "shkkrkkkkhhhjjjl"
+pub const par_in_3 = "rkjllrklkllllk"
+pub const par_in_4 = "shkkrkkkkhhhjjjl"
 const slow_in_4 = "lshhkkrkkkkhhhjjjl"  // It takes 16 steps, since its first vote costs 2.
-const par_in_5 = "llrrjjjjgjjllkkllgkk"
+pub const par_in_5 = "llrrjjjjgjjllkkllgkk"
 const sunset_in_5 = "gjjjjkkklllllllllljjj"  // Its first vote wastes a block, and loses the race.
-const par_in_6 = "rllkrllkglklkhhkkll"
-const par_in_7 = "llljlrrllgjjjjshhhrhj"
-const par_in_8 = "rljsllkgllkkkhhhhjhhsk"
+pub const par_in_6 = "rllkrllkglklkhhkkll"
+pub const par_in_7 = "llljlrrllgjjjjshhhrhj"
+pub const par_in_8 = "rljsllkgllkkkhhhhjhhsk"
 
 // Small gardens, for `app_in`.
-const crossing = "#.\nd^.HT"  // Goat wants to go west, and Serpent east.
-const corridor = "d.>....wT"  // A step to the west is a wrong turn.
+pub const crossing = "#.\nd^.HT"  // Goat wants to go west, and Serpent east.
+const corridor = "d.>....wT"      // A step to the west is a wrong turn.
 
-fn first_garden() -> App { App { ..App.new(), screen: :race } }
+pub fn first_garden() -> App { App { ..App.new(), screen: :race } }
 
-fn app_in(drawing: Str, daylight: Size = 9) -> App {
+pub fn app_in(drawing: Str, daylight: Size = 9) -> App {
   App {
     ..first_garden(),
     race: Race(Chase(Plan(drawing), daylight, Allowance { blocks: 1, roars: 1 })),
@@ -83,7 +82,7 @@ fn app_in(drawing: Str, daylight: Size = 9) -> App {
 }
 
 // Starts a garden from the list, where they're numbered from 1, and types all but the spaces.
-fn garden_after(number: Int, keys: Str) -> App {
+pub fn garden_after(number: Int, keys: Str) -> App {
   var app = App.new()
   _ = type_keys(edit app, "{"j".repeat(number - 1)}\r{keys.replace(" ", "")}")
   app
@@ -117,32 +116,32 @@ fn follow_hints(edit app: App, catch_step: Int) -> Text {
 }
 
 // What random play can press. It leaves out the keys that quit.
-table Press | key: Str {
-  north     | "k"
-  east      | "l"
-  south     | "j"
-  west      | "h"
-  goat      | "g"
-  serpent   | "s"
-  roar      | "r"
-  ask       | "a"
-  undo      | "u"
-  replay    | "p"
-  play      | " "
-  enter     | "\r"
-  escape    | "\x1b"
-  new_try   | "n"
-  rules     | "?"
-  long_dash | "llllllllllll"
+pub table Press | key: Str {
+  north         | "k"
+  east          | "l"
+  south         | "j"
+  west          | "h"
+  goat          | "g"
+  serpent       | "s"
+  roar          | "r"
+  ask           | "a"
+  undo          | "u"
+  replay        | "p"
+  play          | " "
+  enter         | "\r"
+  escape        | "\x1b"
+  new_try       | "n"
+  rules         | "?"
+  long_dash     | "llllllllllll"
 }
 
 // What random play can press before a vote.
-table TrickPress | keys: Str {
-  nothing        | ""
-  goat           | "g"
-  serpent        | "s"
-  roar           | "r"
-  next_roar      | "rr"
+pub table TrickPress | keys: Str {
+  nothing            | ""
+  goat               | "g"
+  serpent            | "s"
+  roar               | "r"
+  next_roar          | "rr"
 }
 
 // Ways to win the first two gardens.
@@ -188,138 +187,6 @@ fn Deed.keys(self, app: App) -> Text {
     :visit(level, errand) => keys_to_line(app, level) + errand.keys
     :press(press) => press.key
   }
-}
-
-test "the screen shows the chimera, its tail and the keys" {
-  expect screen_after(first_garden(), "").contains(each("G L S", "~~~~§", "quit"))
-}
-
-test "each head's intention and each vote's result are shown beforehand" {
-  screen = screen_after(app_in(crossing), "")
-  expect screen.contains(
-    each("Goat ←", "a daisy,", "1 away", "Serpent →", "a hot stone,", "2 away")
-  )
-  expect screen.contains(each("← wins with Goat", "→ wins with Serpent", "↓ split, goes ↑"))
-}
-
-test "an arrow or a letter votes, and the screen says who outvoted whom" {
-  expect screen_after(app_in(crossing), each(right, "l"))
-    .contains("Lion and Serpent outvoted Goat: →")
-  expect screen_after(app_in(crossing), "h").contains("Lion and Goat outvoted Serpent: ←")
-  expect screen_after(app_in(crossing), up).contains("A three-way split: ↑")
-  expect screen_after(app_in(">...T"), up).contains("Goat and Serpent outvoted Lion: →")
-  expect screen_after(app_in("d^wT"), up).contains("A three-way split: ↑, bump!")
-}
-
-test "each arrow and each letter casts its own vote" {
-  index = each(0..4)
-  var app = app_in(crossing)
-  _ = type_keys(edit app, each([up, right, down, left], ["k", "l", "j", "h"])[index])
-  expect app.race.steps.map(step => step.ballot.lion) == [Direction.all[index]]
-}
-
-test "a chase ends in a catch or at sunset" {
-  expect screen_after(app_in(">.T"), "ll").contains("Caught it!")
-  expect screen_after(app_in(">.T", daylight: 1), "ll").contains("The sun has set")
-}
-
-test "no vote is cast while the terminal is too small" {
-  var app = app_in(crossing)
-  expect type_keys(edit app, "l", each((79, 24), (80, 23))).contains("needs 80 columns and 24 rows")
-  expect app.race.steps.is_empty()
-}
-
-test "in a small terminal the replay waits, keys aren't kept for later, and q quits" {
-  var app = app_in(">......T"), session = session_with("l\r", (79, 24))
-  before = type_keys(edit app, "lllp")
-  _ = render(edit session, edit app)
-  session.advance(5s)
-  _ = render(edit session, edit app)
-  session.resize((80, 24))
-  expect render(edit session, edit app).text() == before
-
-  session.resize((79, 24))
-  session.send_keys("q")
-  _ = render(edit session, edit app)
-  expect session.has_quit()
-}
-
-test "a larger terminal has the same screen in its middle" {
-  var app = first_garden()
-  (small, large) = (type_keys(edit app, ""), type_keys(edit app, "", (100, 30)))
-  for row, line in small.lines() {
-    expect large.lines()[row + 3] == (" ".repeat(10) + line).trim_end()
-  }
-}
-
-test "a block's effect is shown before the vote, and its key takes it back" {
-  expect screen_after(app_in("Rw.^.dT"), "g")
-    .contains(each("Lion blocks Goat's view.", "Goat →", "→ wins with Goat", "1 block"))
-  expect screen_after(app_in("Hd.^.wT"), "sl")
-    .contains(each("Lion and Serpent outvoted Goat: →", "0 blocks"))
-  expect screen_after(app_in(crossing), each("gg", "ss", "gss"))
-    == screen_after(app_in(crossing), "")
-}
-
-test "r aims at each thing in turn, and then at nothing" {
-  expect screen_after(app_in(crossing), "r").contains("Lion roars a hot stone over the wall.")
-  expect screen_after(app_in(crossing), "rr").contains("Lion roars a daisy over the wall.")
-  expect screen_after(app_in(crossing), "rrr") == screen_after(app_in(crossing), "")
-}
-
-test "r goes clockwise from north, and skips nothing" {
-  turn = each(0..4)
-  expect screen_after(app_in("#dT\nH^P\n#R"), "r".repeat(turn + 1))
-    .contains("Lion roars a {["daisy", "peacock", "rose", "hot stone"][turn]} over")
-}
-
-test "the forecast knows that a roar will clear the way" {
-  expect screen_after(app_in(">PT"), "").contains("→ bumps, stays put")
-  expect screen_after(app_in(">PT"), "r").contains("→ all agree")
-}
-
-test "the screen says why a trick was refused, until the next move" {
-  expect screen_after(app_in(">...T"), "g").contains("nothing worth hiding")
-  expect screen_after(app_in(">...T"), "r").contains("in line to roar at")
-  expect screen_after(app_in(">.ddT"), "rlr").contains("no roars left")
-  expect screen_after(app_in(">.ddT"), "glg").contains("no blocks left")
-  expect not screen_after(app_in(">...T"), "gl").contains("nothing worth hiding")
-}
-
-test "a refusal is also cleared by another trick, a new try or a rewind" {
-  expect screen_after(app_in(">.w.T"), "gs").contains("Lion blocks Serpent's view. Now vote.")
-  expect screen_after(app_in(">.w.T"), "sgs") == screen_after(app_in(">.w.T"), "")
-  expect not screen_after(app_in(">...T"), each("gn", "lgp\r")).contains("nothing worth hiding")
-}
-
-test "a vote brings sunset a step nearer, and a trick doesn't" {
-  expect screen_after(app_in(crossing), "gr").contains("Sunset in 9 steps")
-  expect screen_after(app_in(crossing), each("l", "gl")).contains("Sunset in 8 steps")
-}
-
-test "the sun sets on the fourth vote after par" {
-  expect screen_after(first_garden(), "").contains("Sunset in 14 steps")
-  expect screen_after(first_garden(), "k".repeat(13)).contains("Sunset in 1 step ")
-  expect screen_after(first_garden(), "k".repeat(14)).contains("The sun has set")
-}
-
-test "Enter leads on after a catch, tries again after sunset, and otherwise does nothing" {
-  expect screen_after(first_garden(), par_in_1).contains("That took 10 steps, and par is 10.")
-  expect screen_after(first_garden(), "{par_in_1}\r").contains("2. The Rose Walk")
-  expect screen_after(first_garden(), "{sunset_in_1}\r") == screen_after(first_garden(), "")
-  expect screen_after(first_garden(), "j\r") == screen_after(first_garden(), "j")
-}
-
-test "Space does nothing in a garden" {
-  expect screen_after(app_in(crossing), " g l ") == screen_after(app_in(crossing), "gl")
-}
-
-test "n starts the garden afresh" {
-  expect screen_after(first_garden(), "jjln") == screen_after(first_garden(), "")
-}
-
-test "n stays in the same garden" {
-  expect screen_after(App.new(), "j\rlln") == screen_after(App.new(), "j\r")
 }
 
 test "the replay names who outvoted whom at each wrong turn" {
@@ -450,11 +317,6 @@ test "Enter in the replay goes back to the vote that's shown, and forgets all th
   expect screen_after(app_in(corridor), "llhlhlpj\r") == screen_after(app_in(corridor), "ll")
 }
 
-test "Esc leaves the replay or the rules, and so does Enter the rules" {
-  expect screen_after(first_garden(), each("jp{escape}", "j?{escape}", "j?\r"))
-    == screen_after(first_garden(), "j")
-}
-
 test "Enter in the replay goes back to that vote, with its daylight and tricks" {
   expect screen_after(app_in(crossing), "glp\r") == screen_after(app_in(crossing), "")
   expect screen_after(app_in(crossing, 2), "hrlpl\r") == screen_after(app_in(crossing, 2), "h")
@@ -476,12 +338,6 @@ test "taking back a catch leaves its best, and the race can wait again" {
   var app = garden_after(1, par_in_1)
   expect type_keys(edit app, "u").contains(each("Sunset in 5 steps", "g/s block"))
   expect type_keys(edit app, escape).contains("10  10 * waiting\n")
-}
-
-test "the title page opens any garden, and Esc returns to it" {
-  expect screen_after(App.new(), "").contains("> 1. The Kitchen Garden")
-  expect screen_after(App.new(), "k\r").contains(each("8. The King's Labyrinth", "G L S"))
-  expect screen_after(App.new(), "j\r{escape}").contains("> 2. The Rose Walk")
 }
 
 // The numbers of the gardens whose lines say "waiting".
@@ -550,53 +406,6 @@ test "a catch that only equals a best of its kind doesn't take its place" {
   first = app.race
   expect type_keys(edit app, "n{help}{par_in_2}").contains("That took 10 steps")
   expect (app.best[1] else app.helped_best[1])?.race == first
-}
-
-test "the whole game can be played through at par" {
-  wins = [par_in_1, par_in_2, par_in_3, par_in_4, par_in_5, par_in_6, par_in_7, par_in_8]
-  var app = App.new()
-  expect type_keys(edit app, "\r{wins.join("\r")}\r").contains("All caught!")
-  for index, level in levels.all { expect app.best[index]?.score() == level.par }
-}
-
-test "the race waits while the rules are shown" {
-  expect screen_after(App.new(), "?").contains("Two matching votes decide it")
-  expect screen_after(first_garden(), "j?jgn?") == screen_after(first_garden(), "j")
-}
-
-test "the rules say what a wrong turn is" {
-  expect screen_after(App.new(), "?").contains("A wrong turn is a vote that")
-}
-
-test "the rules fit on their page" {
-  (keys, page) = each(("?", RulesPage.chase), ("?l", RulesPage.help))
-  screen = screen_after(App.new(), keys)
-  for line in page.text.lines() { expect screen.contains(line) }
-}
-
-test "the rules open at their first page, and the second tells of a and u" {
-  expect screen_after(App.new(), "?{right}").contains(each("a   Ask for a hint", "u   Undo"))
-  expect screen_after(App.new(), each("?lh", "?jk", "?l??")) == screen_after(App.new(), "?")
-  expect screen_after(first_garden(), "j?lau{each(escape, "\r", "?")}")
-    == screen_after(first_garden(), "j")
-}
-
-test "the second page of the rules tells of p in the list" {
-  expect screen_after(App.new(), "?{right}").contains("In the list, p replays your quickest catch")
-}
-
-test "the second page of the rules says when playing on is helped, and that a waiting race isn't" {
-  expect screen_after(App.new(), "?{right}").contains(
-    each(
-      "if that catch was, or if a has shown anything in that garden since",
-      "a in a best's replay isn't help for a race that waits",
-    )
-  )
-}
-
-test "a catch shows in the garden and in the replay" {
-  expect screen_after(app_in(">.T"), "ll").contains(each("G L S", "~~~~§"))
-  expect screen_after(app_in(">.T"), "llpl").contains("All three agreed: →, onto the tail!")
 }
 
 test "a hint readies its trick and spends nothing, and the hints lead to the catch" {
@@ -813,30 +622,6 @@ test "the hints win every garden at par, which counts as all caught but earns no
   for line in pages.story.lines() { expect list.contains(line) }
 }
 
-test "whatever is pressed, each step on record follows from the one before" (
-  level: LevelIndex,
-  presses: [Press; 24],
-) {
-  var app = App.new()
-  app.enter(level)
-  for press in presses {
-    expect type_keys(edit app, press.key).contains("q quit")
-    if app.screen is :title { continue }
-
-    var chase = levels.all[app.level].start()
-    for step in app.race.steps {
-      if step.before.trick is some(trick) { expect chase.prepare(trick) is none }
-      expect step.before == chase
-      chase = chase.after(step.ballot.lion)
-      expect step.after == chase
-    }
-
-    // What's left of the daylight and the tricks is just what those votes would leave.
-    if app.race.now.trick is some(trick) { expect chase.prepare(trick) is none }
-    expect app.race.now == chase
-  }
-}
-
 test "only a catch changes a best, and the race waits behind the other screens" (
   level: LevelIndex,
   presses: [Press; 24],
@@ -928,23 +713,6 @@ test "no key but Enter changes the race from the replay of a good vote" {
   race = app.race
   _ = type_keys(edit app, each(Press.all.filter(press => press != :enter)).key)
   expect app.race == race
-}
-
-test "the arrows on the screen are the votes that are cast" (
-  level: LevelIndex,
-  moves: [(TrickPress, Direction); 22],
-) {
-  var app = App.new()
-  app.enter(level)
-  for (trick, lion) in moves {
-    if app.race.now.ending() is not none { break }
-
-    screen = type_keys(edit app, trick.keys)
-    app.vote(lion)
-    step = app.race.steps.last() else panic("the vote wasn't recorded")
-    expect screen.contains("Goat {words.arrow(step.ballot.goat)}")
-    expect screen.contains("Serpent {words.arrow(step.ballot.serpent)}")
-  }
 }
 
 test "p in the list does nothing unless that garden has a catch" {
@@ -1268,49 +1036,6 @@ test "playing on from a best is helped just if it was, or a has shown anything t
       _ = type_keys(edit resumed, "{keys_to_line(app, level)}p\r")
       expect resumed.race.is_helped == (lowest.was_helped or lowest.has_help_since)
     }
-  }
-}
-
-const sees_nothing = "That head sees nothing worth hiding."
-
-test "a block of what only my roar uncovers is refused for that reason, and the roar stays ready" {
-  var app = garden_after(5, "l l")
-  expect type_keys(edit app, "g").contains(sees_nothing)
-  expect type_keys(edit app, "rrg").contains(
-    each("Goat only sees that because of your roar, which is still ready.", "a daisy,", "6 away")
-  )
-  expect type_keys(edit app, "j")
-    .contains(each("Lion and Goat outvoted Serpent: ↓", "2 blocks", "0 roars"))
-}
-
-test "only the head that my roar tempts is said to see because of it" {
-  var app = garden_after(6, "r l l k r")
-  expect type_keys(edit app, "g").contains(sees_nothing)
-  expect type_keys(edit app, "s")
-    .contains("Serpent only sees that because of your roar, which is still ready.")
-}
-
-test "the reason for refusing a block agrees with what the panel shows of that head" (
-  garden: SmallGarden,
-  moves: [(TrickPress, Direction); 4],
-) {
-  var app = App { ..first_garden(), race: Race(garden.start()) }
-  for (trick, lion) in moves {
-    plain = screen_after(app, "")
-    has_block = plain.contains("g/s block") and not plain.contains("0 blocks")
-    for (name, key, row) in [("Goat", "g", 4), ("Serpent", "s", 12)] {
-      is_refused = has_block and plain.lines()[row].contains("sees nothing,")
-      for aims in 0..=4 {
-        screen = screen_after(app, "r".repeat(aims) + key)
-        is_tempted = not screen.lines()[row].contains("sees nothing,")
-        expect screen.contains(sees_nothing) == (is_refused and not is_tempted)
-        expect screen.contains("{name} only sees that") == (is_refused and is_tempted)
-      }
-    }
-
-    _ = type_keys(edit app, trick.keys)
-    app.vote(lion)
-    expect not screen_after(app, "").contains(sees_nothing)
   }
 }
 
