@@ -6,7 +6,7 @@ import ./grid { Direction }
 import ./replay { Replay }
 import ./screens
 
-const replay_pace = 600ms
+pub const replay_pace = 600ms
 
 table keys_for(direction: Direction) -> [Key; 2] {
   :north => [:up, :char('k')]

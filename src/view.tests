@@ -61,16 +61,18 @@ pub const par_in_2 = "gllkklljjll"
 const other_par_in_2 = "slllljkkkkl"  // It blocks Serpent and not Goat.
 pub const par_in_3 = "rkjllrklkllllk"
 pub const par_in_4 = "shkkrkkkkhhhjjjl"
-const slow_in_4 = "lshhkkrkkkkhhhjjjl"  // It takes 16 steps, since its first vote costs 2.
+pub const slow_in_4 = "lshhkkrkkkkhhhjjjl"  // It takes 16 steps, since its first vote costs 2.
 pub const par_in_5 = "llrrjjjjgjjllkkllgkk"
-const sunset_in_5 = "gjjjjkkklllllllllljjj"  // Its first vote wastes a block, and loses the race.
+
+// Its first vote wastes a block, and loses the race.
+pub const sunset_in_5 = "gjjjjkkklllllllllljjj"
 pub const par_in_6 = "rllkrllkglklkhhkkll"
 pub const par_in_7 = "llljlrrllgjjjjshhhrhj"
 pub const par_in_8 = "rljsllkgllkkkhhhhjhhsk"
 
 // Small gardens, for `app_in`.
 pub const crossing = "#.\nd^.HT"  // Goat wants to go west, and Serpent east.
-const corridor = "d.>....wT"      // A step to the west is a wrong turn.
+pub const corridor = "d.>....wT"  // A step to the west is a wrong turn.
 
 pub fn first_garden() -> App { App { ..App.new(), screen: :race } }
 
@@ -89,10 +91,10 @@ pub fn garden_after(number: Int, keys: Str) -> App {
 }
 
 // The list points at garden 4, while the latest race is in garden 5.
-fn list_after_slow_in_4() -> App { garden_after(4, "{slow_in_4} \r {escape} {up}") }
+pub fn list_after_slow_in_4() -> App { garden_after(4, "{slow_in_4} \r {escape} {up}") }
 
 // Returns the step that's shown, and whether it's playing. Steps 2 and 4 are the wrong turns.
-fn replay_after(keys: Str) -> (Int, Bool) {
+pub fn replay_after(keys: Str) -> (Int, Bool) {
   var app = app_in(corridor)
   _ = type_keys(edit app, "llhlhlp{keys}")
   :replay(film) = app.screen else panic("the replay isn't shown")
@@ -187,157 +189,6 @@ fn Deed.keys(self, app: App) -> Text {
     :visit(level, errand) => keys_to_line(app, level) + errand.keys
     :press(press) => press.key
   }
-}
-
-test "the replay names who outvoted whom at each wrong turn" {
-  // The lion sides with the goat and goes astray.
-  expect screen_after(app_in(crossing), "hkp").contains(
-    each(
-      "Replay 1 of 2. Wrong turn: it cost 2 steps.",
-      "Lion and Goat outvoted Serpent: ←",
-      "→ Serpent  outvoted",
-      "Sunset in 9 steps",
-    )
-  )
-
-  // The lion is dragged back, where blocking the serpent would have caught the tail.
-  expect screen_after(app_in("dw^T", daylight: 2), "llp").contains(
-    each("Replay 1 of 2. Wrong turn: it lost the race.", "Goat and Serpent outvoted Lion: ←")
-  )
-}
-
-test "the replay names who outvoted whom at the other steps too" {
-  expect screen_after(app_in(crossing), "hkpl").contains(
-    each("Replay 2 of 2.\n", "Goat and Serpent outvoted Lion: →", "↑ Lion     outvoted", " ←[→]")
-  )
-}
-
-// Steps through the whole replay, and returns what it says of each wrong turn.
-fn blamed_in(take app: App) -> List<Text> {
-  screens = List.filled_by(
-    app.race.steps.size,
-    index => type_keys(edit app, if index == 0 { "p" } else { "l" }),
-  )
-  screens.filter_map(
-    screen => Text((try screen.lines().first_where(line => line.contains("Wrong turn"))).trim())
-  )
-}
-
-test "a win at par has no wrong turn, even where the lion is outvoted" {
-  expect screen_after(garden_after(2, "gl l l l j k k k k l"), "")
-    .contains(each("That took 10 steps", "with 0 wrong turns"))
-
-  app = garden_after(7, "l l l j l rrk l gj j j j sh h h rj k")
-  expect screen_after(app, "").contains(each("That took 16 steps", "with 0 wrong turns"))
-  expect screen_after(app, "plllll")
-    .contains(each("Replay 6 of 16.\n", "Goat and Serpent outvoted Lion"))
-}
-
-test "a wasted block loses the race, and no vote after it is blamed" {
-  app = garden_after(5, sunset_in_5)
-  blame = "Replay 1 of 20. Wrong turn: it lost the race."
-  expect blamed_in(app) == [blame]
-  expect screen_after(app, "").contains(each("The sun has set", "with 1 wrong turn."))
-  expect screen_after(app, each("p", "p{down}"))
-    .contains(each(blame, "Lion and Goat outvoted Serpent", "Space play", "\n !\n"))
-}
-
-test "a slower win is put down to the vote that cost the steps" {
-  app = garden_after(4, slow_in_4)
-  expect blamed_in(app) == ["Replay 1 of 16. Wrong turn: it cost 2 steps."]
-  expect screen_after(app, "")
-    .contains(each("That took 16 steps, and par is 14.", "with 1 wrong turn."))
-}
-
-test "the votes are judged afresh after playing on from the replay" {
-  var app = garden_after(1, "j k k k j l j k k k k k k k")
-  expect blamed_in(app) == [
-    "Replay 7 of 14. Wrong turn: it cost 2 steps.",
-    "Replay 8 of 14. Wrong turn: it lost the race.",
-  ]
-  for screen in ["The sun has set", "with 2 wrong turns."] {
-    expect screen_after(app, "").contains(screen)
-  }
-
-  for index in 1..=3 {
-    expect screen_after(app, "p{"l".repeat(index)}").contains("outvoted Lion")
-  }
-
-  for word in ["A three-way split", "bump!"] { expect screen_after(app, "pj").contains(word) }
-
-  expect type_keys(edit app, "pjj\rjlkkkkk")
-    .contains(each("That took 14 steps", "with 2 wrong turns."))
-  expect blamed_in(app) == [
-    "Replay 7 of 14. Wrong turn: it cost 2 steps.",
-    "Replay 8 of 14. Wrong turn: it cost 2 steps.",
-  ]
-}
-
-test "a vote is judged with its trick, even in a race that isn't over" {
-  expect screen_after(garden_after(7, "sl"), "p")
-    .contains(each("Replay 1 of 1. Wrong turn: it cost 4 steps.", "All three agreed"))
-  expect screen_after(garden_after(7, "l"), "p").contains("Replay 1 of 1.\n")
-}
-
-test "the replay shows the lion's tricks, and leaves the race as it was" {
-  expect screen_after(app_in(crossing), "glp").contains("Lion blocks Goat's view.")
-  expect screen_after(app_in(crossing), "hkplhp") == screen_after(app_in(crossing), "hk")
-}
-
-test "the replay plays by itself as far as the first wrong turn" {
-  var app = app_in(corridor), session = session_with("llhlp"), shown = List<Int>()
-  for _ in 0..5 {
-    _ = render(edit session, edit app)
-    if app.screen is :replay(film) { shown.push(film.at) }
-    session.advance(replay_pace)
-  }
-
-  expect shown == [0, 1, 2, 2, 2]
-}
-
-test replay_after {
-  ""      => (0, true)
-  " "     => (0, false)
-  "  "    => (0, true)
-  "l"     => (1, false)
-  "llllh" => (3, false)
-  "j"     => (2, false)
-  "jj"    => (4, false)
-  "jjk"   => (2, false)
-  "j "    => (2, true)
-  "jjl "  => (0, true)
-}
-
-test "Space says what it will do, and doesn't play past a wrong first step" {
-  expect screen_after(app_in(">...T"), "llp").contains("Space stop")
-  expect screen_after(app_in(corridor), "hlpl ").contains(each("Replay 1 of 2.", "Space play"))
-}
-
-test "Enter in the replay goes back to the vote that's shown, and forgets all the later ones" {
-  expect screen_after(app_in(corridor), "llhlhlpj\r") == screen_after(app_in(corridor), "ll")
-}
-
-test "Enter in the replay goes back to that vote, with its daylight and tricks" {
-  expect screen_after(app_in(crossing), "glp\r") == screen_after(app_in(crossing), "")
-  expect screen_after(app_in(crossing, 2), "hrlpl\r") == screen_after(app_in(crossing, 2), "h")
-}
-
-test "u does what Enter on the replay's last step does, even after sunset or a catch" {
-  (number, keys) = each((5, "l l rrj"), (5, "l l r"), (1, "j g"), (5, sunset_in_5), (4, slow_in_4))
-  app = garden_after(number, keys)
-  expect screen_after(app, "").contains("u undo")
-  expect screen_after(app, "u") == screen_after(app, "p{"l".repeat(20)}\r")
-}
-
-test "with no vote on record, u leaves even a trick or a refusal alone" {
-  app = garden_after(each(1, 2), "g")
-  expect screen_after(app, "u") == screen_after(app, "")
-}
-
-test "taking back a catch leaves its best, and the race can wait again" {
-  var app = garden_after(1, par_in_1)
-  expect type_keys(edit app, "u").contains(each("Sunset in 5 steps", "g/s block"))
-  expect type_keys(edit app, escape).contains("10  10 * waiting\n")
 }
 
 // The numbers of the gardens whose lines say "waiting".
@@ -707,14 +558,6 @@ test "from anywhere in a race, the hints catch the tail on the step that the fir
   _ = follow_hints(edit app, catch_step)
 }
 
-test "no key but Enter changes the race from the replay of a good vote" {
-  var app = app_in(crossing)
-  _ = type_keys(edit app, "lp")
-  race = app.race
-  _ = type_keys(edit app, each(Press.all.filter(press => press != :enter)).key)
-  expect app.race == race
-}
-
 test "p in the list does nothing unless that garden has a catch" {
   expect screen_after(App.new(), "").contains("p replay best")
   expect screen_after(App.new(), "p") == screen_after(App.new(), "")
@@ -784,31 +627,6 @@ test "watching a best, and even asking there, changes nothing in the race that w
   expect type_keys(edit app, "{escape}{to_best}pa").contains("Better:")
   expect waiting_on(type_keys(edit app, "{right}{escape}")) == [before.level + 1]
   expect type_keys(edit app, "{back}\r") == screen and app.race == before.race
-}
-
-test "Enter in a best's replay plays on in that garden, and a quicker catch takes its place" {
-  var app = list_after_slow_in_4()
-  expect type_keys(edit app, "p\r") == screen_after(garden_after(4, ""), "")
-  expect type_keys(edit app, par_in_4).contains("That took 14 steps, and par is 14.")
-  expect type_keys(edit app, "\r") == screen_after(garden_after(5, ""), "")
-  expect type_keys(edit app, "{escape}{up}").contains("Terrace      14  14 *\n")
-  expect type_keys(edit app, "p").contains(each("Replay 1 of 14.", "Lion blocks Serpent's view."))
-}
-
-test "playing on from a best has the earlier votes on record, and leaves its replay whole" {
-  var app = garden_after(5, "{par_in_5} \r {escape} {up}")
-  expect type_keys(edit app, "p{right.repeat(6)}").contains("Replay 7 of 16.")
-  resumed = type_keys(edit app, "\r")
-  for text in ["5. The Orangery", "Sunset in 14 steps", "2 blocks", "0 roars"] {
-    expect resumed.contains(text)
-  }
-
-  expect app.race.now.trick is none
-  expect type_keys(edit app, "p").contains("Replay 1 of 6.")
-  undone = type_keys(edit app, "{escape}uuuu")
-  expect undone.contains("Sunset in 18 steps") and undone.contains("1 roar")
-  expect type_keys(edit app, "n{escape}p").contains("Replay 1 of 16.")
-  expect type_keys(edit app, "{right}{right}").contains("Lion roars a peacock over the wall.")
 }
 
 test "playing on from a best drops the race that was waiting, and can wait in its turn" {
