@@ -3,11 +3,10 @@ import extra/tui { Frame }
 import ./best { Best }
 import ./chase { Allowance, Chase }
 import ./garden { Plan }
-import ./helpers { best_of, fewest_steps }
+import ./helpers { best_of }
 import ./levels { LevelIndex }
 import ./pages
 import ./race { Race }
-import ./search { Move }
 
 pub const up = "\x1b[A"
 pub const down = "\x1b[B"
@@ -54,7 +53,7 @@ fn frames_after(edit app: App, keys: Str, count: Size) -> List<Frame> {
 // A route is the keys of a whole race. Its name ends in the number of its garden.
 pub const par_in_1 = "jjlljjlllk"
 const outvoted_par_in_1 = "jkkkjllllk"  // The lion is outvoted on its second step.
-const slow_in_1 = "jkkkjljlllkk"        // It takes 12 steps, since its seventh vote costs 2.
+pub const slow_in_1 = "jkkkjljlllkk"    // It takes 12 steps, since its seventh vote costs 2.
 const slowest_in_1 = "jkkkjljjlkkkkk"
 pub const sunset_in_1 = "kkkkkkkkkkkkkk"
 pub const par_in_2 = "gllkklljjll"
@@ -102,7 +101,7 @@ pub fn replay_after(keys: Str) -> (Int, Bool) {
 }
 
 // Asks before every vote, and casts the one that the screen names. Returns the keys of those votes.
-fn follow_hints(edit app: App, catch_step: Int) -> Text {
+pub fn follow_hints(edit app: App, catch_step: Int) -> Text {
   var typed = ""
   while app.race.now.ending() is none {
     screen = type_keys(edit app, "a")
@@ -147,40 +146,40 @@ pub table TrickPress | keys: Str {
 }
 
 // Ways to win the first two gardens.
-table Win    | level: LevelIndex | keys: Str {
-  agreed     | 0                 | par_in_1
-  outvoted   | 0                 | outvoted_par_in_1
-  slow       | 0                 | slow_in_1
-  slowest    | 0                 | slowest_in_1
-  by_goat    | 1                 | par_in_2
-  by_serpent | 1                 | other_par_in_2
+pub table Win | level: LevelIndex | keys: Str {
+  agreed      | 0                 | par_in_1
+  outvoted    | 0                 | outvoted_par_in_1
+  slow        | 0                 | slow_in_1
+  slowest     | 0                 | slowest_in_1
+  by_goat     | 1                 | par_in_2
+  by_serpent  | 1                 | other_par_in_2
 }
 
 // With only two gardens, catches, questions and waiting races often meet in the same one.
-type EarlyLevel = Int where 0 <= it < 2
+pub type EarlyLevel = Int where 0 <= it < 2
 
 // Things to do from a garden's line in the list.
-table Errand    | keys: Str {
-  vote          | "\rl"
-  ask           | "\ra"
-  ask_when_lost | "\rn{sunset_in_1}a"
-  ask_in_replay | "\rn{sunset_in_1}pja"
-  watch_best    | "p"
-  ask_in_best   | "pja"
-  play_on       | "pj\r"
+pub table Errand | keys: Str {
+  vote           | "\rl"
+  ask            | "\ra"
+  ask_when_lost  | "\rn{sunset_in_1}a"
+  ask_in_replay  | "\rn{sunset_in_1}pja"
+  watch_best     | "p"
+  ask_in_best    | "pja"
+  play_on        | "pj\r"
 }
 
 // Random keys seldom catch a tail, so these mix them with longer runs of keys.
-type Deed = win(Win, is_hinted: Bool) | visit(EarlyLevel, Errand) | press(Press)
+pub type Deed = win(Win, is_hinted: Bool) | visit(EarlyLevel, Errand) | press(Press)
 
 // Returns the keys that lead from any screen to this garden's line in the list.
-fn keys_to_line(take app: App, level: LevelIndex) -> Text {
+pub fn keys_to_line(take app: App, level: LevelIndex) -> Text {
   to_list = escape.repeat(3)
   _ = type_keys(edit app, to_list)
   to_list + "j".repeat((level - app.selected).floor_mod(levels.count))
 }
 
-fn Deed.keys(self, app: App) -> Text {
+pub fn Deed.keys(self, app: App) -> Text {
   match self {
     :win(win, is_hinted) => {
       start = if is_hinted { "\rnalu" } else { "\rn" }
@@ -257,199 +256,6 @@ test "a catch that only equals a best of its kind doesn't take its place" {
   first = app.race
   expect type_keys(edit app, "n{help}{par_in_2}").contains("That took 10 steps")
   expect (app.best[1] else app.helped_best[1])?.race == first
-}
-
-test "a hint readies its trick and spends nothing, and the hints lead to the catch" {
-  var app = garden_after(2, "")
-  hinted = type_keys(edit app, "a")
-  for text in [
-    "Hint: block Goat and vote →. Catch on step 10.",
-    "Lion blocks Goat's view.",
-    "1 block",
-    "Sunset in 14 steps",
-  ] {
-    expect hinted.contains(text)
-  }
-
-  expect type_keys(edit app, "a") == hinted
-  voted = type_keys(edit app, "l")
-  expect voted.contains("0 blocks") and not voted.contains("Hint")
-  expect type_keys(edit app, "la").contains("Hint: vote ↑. Catch on step 10.")
-  expect follow_hints(edit app, 10) == "kklljjll"
-  expect type_keys(edit app, "")
-    .contains(each("That took 10 steps with help, and par is 10.", "with 0 wrong turns"))
-  expect type_keys(edit app, escape).contains(each("Walk           10  - (10)\n", "( ) with help"))
-}
-
-test "a hint drops or replaces my trick, waits with the race, and goes when I go back" {
-  var app = garden_after(5, "g")
-  expect type_keys(edit app, "a").contains("Hint: vote →. Catch on step 16.")
-  expect app.race.now.trick is none
-
-  hinted = type_keys(edit app, "lla")
-  expect hinted.contains("Hint: roar ↓ and vote ↓. Catch on step 16.")
-  expect app.race.now.trick == :roar(:south)
-  expect screen_after(garden_after(5, "l l r a"), "") == hinted
-  for keys in ["{escape}\r", "pp", "??"] { expect type_keys(edit app, keys) == hinted }
-
-  voted = type_keys(edit app, "j")
-  expect voted.contains("0 roars") and voted.contains("Sunset in 17 steps")
-  undone = type_keys(edit app, each("u", "au"))
-  expect undone.contains("1 roar") and undone.contains("Sunset in 18 steps")
-  expect not undone.contains("Hint") and app.race.now.trick is none
-  expect type_keys(edit app, "uuu") == screen_after(garden_after(5, ""), "")
-}
-
-test "I may choose otherwise, and the next hint counts from there" {
-  var app = garden_after(7, "")
-  expect type_keys(edit app, "a").contains("Hint: vote →. Catch on step 16.")
-  blocked = type_keys(edit app, "s")
-  expect blocked.contains("Lion blocks Serpent's view.") and not blocked.contains("Hint")
-  expect type_keys(edit app, "la").contains("Hint: vote →. Catch on step 20.")
-  expect type_keys(edit app, "ullljla").contains("Hint: roar ↓ and vote →. Catch on step 16.")
-}
-
-test "a trick's key clears a hint even if it's refused, and a hint clears the refusal" {
-  key = each("g", "s", "r")
-  expect screen_after(first_garden(), "a{key}") == screen_after(first_garden(), key)
-  expect screen_after(first_garden(), "{key}a") == screen_after(first_garden(), "a")
-}
-
-test "a hint hides nothing that's on the screen without it" {
-  level = each(0..levels.count)
-  var app = garden_after(level + 1, "")
-  hinted = type_keys(edit app, "a")
-  expect hinted.contains("Hint: ") and hinted.contains("a hint")
-
-  if app.race.now.trick is some(trick) {
-    _ = app.race.prepare(trick)
-  } else {
-    app.race.drop_trick()
-  }
-
-  for line in type_keys(edit app, "").lines() { expect hinted.contains(line.trim()) }
-}
-
-test "a lost race is only called lost when I ask, and asking again goes back to what lost it" {
-  var app = garden_after(1, "j k k k j l j k k k")
-  expect not type_keys(edit app, "").contains("No catch")
-  told = type_keys(edit app, "a")
-  expect told.contains("No catch is left. Press a again to redo step 8.")
-  expect told.contains("Sunset in 4 steps")
-  for keys in ["{escape}\r", "pp", "??"] { expect type_keys(edit app, keys) == told }
-
-  back = type_keys(edit app, "a")
-  expect back.contains("Sunset in 7 steps")
-  expect back == screen_after(garden_after(1, "j k k k j l j"), "")
-  expect type_keys(edit app, "a").contains("Hint: vote →. Catch on step 12.")
-  expect type_keys(edit app, "lllkk")
-    .contains(each("That took 12 steps with help", "with 1 wrong turn."))
-}
-
-test "I can ask after sunset, and a only goes back while its offer is shown" {
-  var app = garden_after(5, sunset_in_5)
-  offer = "No catch is left. Press a again to redo step 1."
-  told = type_keys(edit app, "a")
-  for text in [offer, "The sun has set", "a hint"] { expect told.contains(text) }
-  expect type_keys(edit app, "l") == told  // It's too late for that to be a vote.
-
-  undone = type_keys(edit app, "u")
-  expect undone.contains("Sunset in 1 step ") and not undone.contains("No catch")
-  again = type_keys(edit app, "a")
-  expect again.contains("Sunset in 1 step ") and again.contains(offer)
-  back = type_keys(edit app, "a")
-  for text in ["Sunset in 20 steps", "2 blocks", "1 roar"] { expect back.contains(text) }
-  expect type_keys(edit app, par_in_5).contains("That took 16 steps with help")
-}
-
-test "asking in a lost race leaves my trick alone, and a trick's key clears the answer" {
-  app = garden_after(5, "gj r")
-  expect screen_after(app, "a").contains(each("No catch is left.", "Lion roars a rose"))
-  key = each("g", "s", "r", "j", "n")
-  expect screen_after(app, "a{key}") == screen_after(app, key)
-}
-
-test "a adds a better vote to a wrong turn, which still shows all that really happened" {
-  var app = garden_after(4, slow_in_4)
-  caught = type_keys(edit app, "")
-  expect type_keys(edit app, "a") == caught
-
-  plain = type_keys(edit app, "p")
-  expect plain.contains("Replay 1 of 16. Wrong turn: it cost 2 steps.")
-  expect plain.contains("Lion and Serpent outvoted Goat") and plain.contains("a hint")
-  (advised, line) = (type_keys(edit app, "a"), " Better: block Serpent and vote ←.")
-  expect advised.contains(line) and advised.replace(line, "") == plain
-  expect type_keys(edit app, each("{right}{left}", "pp", "{escape}p")) == plain
-  expect type_keys(edit app, "a\r") == screen_after(garden_after(4, ""), "")
-}
-
-test "a better vote fits beside the trick that was really used" {
-  expect screen_after(garden_after(4, "rrl"), "pa")
-    .contains("Lion roars a warm stone over the wall.  Better: block Serpent and vote ←.\n")
-}
-
-// The first and the last of these three steps are wrong turns.
-fn is_better_shown_after(keys: Str) -> Bool {
-  screen_after(app_in(corridor), "hlhp{keys}").contains("Better: vote →.")
-}
-
-test is_better_shown_after {
-  "a"   => true
-  "aa"  => true
-  "a??" => true
-  "ah"  => true
-  "ak"  => true
-  "a "  => true
-  "al"  => false
-  "aj"  => false
-  "la"  => false
-  "jal" => true
-  "jaj" => true
-  "ja " => false
-}
-
-test "a pauses the replay at a wrong turn, and does nothing at another step" {
-  expect replay_after(each("j a", "ja a")) == (2, false)
-  expect replay_after("a") == (0, true)
-}
-
-test "help after a catch leaves that catch alone, but the race's next one is helped" {
-  var app = garden_after(4, slow_in_4)
-  caught = type_keys(edit app, "")
-  expect caught.contains("That took 16 steps, and par is 14.")
-  expect type_keys(edit app, "apa{right}{left}{escape}{each("", "l")}") == caught
-  expect app.helped_best[3] is none
-
-  expect type_keys(edit app, "p\r{par_in_4}").contains("That took 14 steps with help, and par")
-  both = type_keys(edit app, "u{escape}")
-  expect both.contains("Terrace      14  16 (14) waiting\n") and both.contains("( ) with help")
-  starred = type_keys(edit app, "\rn{par_in_4}{escape}")
-  expect starred.contains("Terrace      14  14 *\n") and not starred.contains("with help")
-}
-
-test "u isn't help, and nor is an a that shows nothing" {
-  var app = garden_after(1, "j j p{left}")
-  expect type_keys(edit app, "") == type_keys(edit app, "a")
-  for keys in ["{escape}kulljjlllk", "auk"] {
-    expect type_keys(edit app, keys).contains("That took 10 steps, and par is 10.")
-  }
-
-  expect type_keys(edit app, "u").contains("Sunset in 5 steps")
-  expect type_keys(edit app, escape).contains("10  10 * waiting\n")
-}
-
-// The keys have to leave the first garden at its start.
-fn is_helped_after(keys: Str) -> Bool {
-  screen = screen_after(garden_after(1, keys), par_in_1)
-  expect screen.contains("That took 10 steps")
-  screen.contains("with help")
-}
-
-test "waiting or going back doesn't undo help, and starting afresh does" {
-  expect is_helped_after(
-    each("a g", "a j u", "a j p\r", "a j {escape}\r u", "{sunset_in_1} a {"u".repeat(14)}")
-  )
-  expect not is_helped_after(each("a n", "a {escape}\r", "{sunset_in_1} a \r"))
 }
 
 test "each kind of best only gives way to a quicker catch of its own kind" {
@@ -539,25 +345,6 @@ test "leaving a race for the list and coming back changes nothing in it" (
   }
 }
 
-test "from anywhere in a race, the hints catch the tail on the step that the first one named" (
-  level: LevelIndex,
-  moves: [Move; 3],
-) {
-  var app = App.new()
-  app.enter(level)
-  for move in moves {
-    if move.trick is some(tried) { _ = app.race.prepare(tried) }
-    app.vote(move.vote)
-  }
-
-  is_lost = fewest_steps(app.race.now) is none
-  expect type_keys(edit app, "a").contains("No catch is left.") == is_lost
-  if is_lost { _ = type_keys(edit app, "aa") }
-
-  some(:hint(_, catch_step)) = app.race.advice else panic("no hint was given")
-  _ = follow_hints(edit app, catch_step)
-}
-
 test "p in the list does nothing unless that garden has a catch" {
   expect screen_after(App.new(), "").contains("p replay best")
   expect screen_after(App.new(), "p") == screen_after(App.new(), "")
@@ -616,10 +403,6 @@ test "the list replays a helped catch if it's the only one" {
   expect screen_after(garden_after(1, "a {par_in_1}"), "{escape}p").contains("Replay 1 of 10.")
 }
 
-test "a shows a better vote in a best's replay" {
-  expect screen_after(list_after_slow_in_4(), "pa").contains("Better: block Serpent and vote ←.")
-}
-
 test "watching a best, and even asking there, changes nothing in the race that waits" {
   (start, to_best, back) = each(("n", "", ""), ("\r", up, down))
   var app = garden_after(4, "{slow_in_4} {start} l l {each("r", "rl r", "a")}")
@@ -635,30 +418,6 @@ test "playing on from a best drops the race that was waiting, and can wait in it
   expect app.race == garden_after(4, "l").race
   expect waiting_on(type_keys(edit app, escape)) == [4]
   expect type_keys(edit app, "\r") == resumed
-}
-
-test "playing on from a helped catch is helped, even from before the help came" {
-  app = garden_after(1, "j j l l a j j l l l k n {escape}")
-  expect screen_after(app, "p\r{par_in_1}{escape}").contains("10  - (10)\n")
-}
-
-test "playing on from an unhelped catch is helped if a later race there was" {
-  app = garden_after(4, "{slow_in_4} n {each("a h", "l p a p")} {escape}")
-  expect app.race.is_helped
-  expect screen_after(app, "p\r{par_in_4}").contains("That took 14 steps with help, and par is 14.")
-}
-
-test "a better vote in a catch's replay makes playing on helped, and leaves that best as it was" {
-  app = garden_after(4, slow_in_4)
-  asked = each("{escape}pa", "{escape}pa{right}{left}", "{escape}papp", "pa{escape}{escape}p")
-  expect screen_after(app, "{asked}{escape}").contains("Terrace      14  16\n")
-  expect screen_after(app, "{asked}\r{par_in_4}{escape}").contains("Terrace      14  16 (14)\n")
-  expect screen_after(app, "{asked}\rn{par_in_4}{escape}").contains("Terrace      14  14 *\n")
-}
-
-test "an a that shows nothing in a best's replay isn't help" {
-  expect screen_after(list_after_slow_in_4(), "p{right}a{left}\r{par_in_4}")
-    .contains("That took 14 steps, and par is 14.")
 }
 
 test "the list replays the lowest best on the line, as each kind overtakes the other" {
@@ -780,79 +539,6 @@ test "after any catch, on any screen, only q and then y quits, and staying chang
       var answered = copy asked
       _ = type_keys(edit answered, key)
       expect answered == if key == "n" or key == escape { app } else { asked }
-    }
-  }
-}
-
-test "no help since a catch is shaken off by playing on from its best" {
-  help = each(
-    "u u u u u u a",
-    "n a {slow_in_1} p {down} a {escape}",
-    "u p {down} a p",
-    "n a",
-    "n {sunset_in_1} a",
-  )
-  var app = garden_after(1, "{slow_in_1} {help}")
-  expect type_keys(edit app, escape).contains("Garden      10  12")
-  expect type_keys(edit app, "p{down}\rlllk")
-    .contains("That took 10 steps with help, and par is 10.")
-  expect type_keys(edit app, escape).contains("10  12 (10)\n")
-}
-
-test "help in another garden doesn't count when playing on from a best" {
-  var app = garden_after(1, "{slow_in_1} \r")
-  expect type_keys(edit app, "a").contains("Hint: ")
-  expect type_keys(edit app, "{escape}{up}p{down}\rlllk{escape}").contains("10  10 *\n")
-}
-
-test "help from before a catch's fresh start doesn't count when playing on from it" {
-  var app = garden_after(1, "{slow_in_1} n a n {par_in_1}")
-  expect type_keys(edit app, escape).contains("10  10 *\n")
-  expect type_keys(edit app, "p{left}\r{par_in_1}").contains("That took 10 steps, and par is 10.")
-}
-
-test "a better vote in a best's replay isn't help for a race that waits at that very vote" {
-  var app = garden_after(1, "{slow_in_1} {escape} p {down} \r {escape}")
-  expect type_keys(edit app, "p{down}a").contains("Better: vote →.")
-  expect type_keys(edit app, "{escape}\rlllk{escape}").contains("10  10 *\n")
-}
-
-// What the screen has told the player of one catch.
-data SeenCatch { level: LevelIndex, steps: Int, was_helped: Bool, has_help_since: Bool = false }
-
-// Types one key at a time, and goes only by what the screen then says.
-fn log_help(edit app: App, keys: Str, edit catches: List<SeenCatch>) {
-  var screen = type_keys(edit app, "")
-  for key in keys.chars {
-    was_racing = screen.contains("g/s block")
-    screen = type_keys(edit app, "{key}")
-    level = levels.all.find_where(garden => screen.lines()[0].contains(garden.name)) else continue
-    if was_racing and screen.cut_text("That took ").1 is some(score) {
-      steps = score.cut(' ').0.to_int() else panic("the catch has no score")
-      catches.push(SeenCatch { level, steps, was_helped: score.contains("with help") })
-    }
-
-    if key == 'a' and ["Hint:", "No catch is left.", "Better:"].any(help => screen.contains(help)) {
-      for edit seen in catches {
-        if seen.level == level { seen.has_help_since = true }
-      }
-    }
-  }
-}
-
-test "playing on from a best is helped just if it was, or a has shown anything there since" (
-  first: Win,
-  deeds: [Deed; 8],
-) {
-  var app = App.new(), catches = List<SeenCatch>()
-  for deed in [Deed.win(first, false)] + deeds[..] {
-    log_help(edit app, deed.keys(app), edit catches)
-    for level in 0..levels.count {
-      here = catches.filter(seen => seen.level == level)
-      lowest = here.sorted_by(seen => (seen.steps, seen.was_helped)).first() else continue
-      var resumed = copy app
-      _ = type_keys(edit resumed, "{keys_to_line(app, level)}p\r")
-      expect resumed.race.is_helped == (lowest.was_helped or lowest.has_help_since)
     }
   }
 }
