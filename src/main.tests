@@ -3,6 +3,7 @@ import sockets { FakeSignals }
 import system { FakeEnv, FakeLog, FakeStdin, FakeStdout }
 import unix { FakeTerminal }
 import extra/tui
+import ./view { slow_in_1 }
 
 with Env = FakeEnv.new(),
   Log = FakeLog.new(),
@@ -28,7 +29,7 @@ test "Ctrl-C isn't a success" {
 test "with a best, q waits for y or Ctrl-C, and then the terminal is put back" {
   run_as_written()
   (answer, exit_code) = each(("y", 0), ("\x03", 130))
-  Stdin.after(1s, "\rjkkkjljlllkknq")
+  Stdin.after(1s, "\r{slow_in_1}nq")
   Stdin.after(2s, answer)
   expect main() == exit_code and Terminal.mode is :normal
   expect Stdout.out.contains("Quit and lose your bests?")

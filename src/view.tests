@@ -59,9 +59,7 @@ pub const par_in_3 = "rkjllrklkllllk"
 pub const par_in_4 = "shkkrkkkkhhhjjjl"
 pub const slow_in_4 = "lshhkkrkkkkhhhjjjl"  // It takes 16 steps, since its first vote costs 2.
 pub const par_in_5 = "llrrjjjjgjjllkkllgkk"
-
-// Its first vote wastes a block, and loses the race.
-pub const sunset_in_5 = "gjjjjkkklllllllllljjj"
+pub const sunset_in_5 = "gjjjjkkklllllllllljjj"  // Its first vote wastes a block, and loses.
 pub const par_in_6 = "rllkrllkglklkhhkkll"
 pub const par_in_7 = "llljlrrllgjjjjshhhrhj"
 pub const par_in_8 = "rljsllkgllkkkhhhhjhhsk"

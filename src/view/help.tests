@@ -84,6 +84,13 @@ test "no help since a catch is shaken off by playing on from its best" {
   expect type_keys(edit app, escape).contains("10  12 (10)\n")
 }
 
+test "a catch that only equals the best doesn't clear the help that's been shown since" {
+  var app = garden_after(1, "{slow_in_1} n a n")
+  expect type_keys(edit app, slow_in_1).contains("That took 12 steps, and par is 10.")
+  expect type_keys(edit app, "{escape}p{down}\rlllk").contains("That took 10 steps with help")
+  expect type_keys(edit app, escape).contains("10  12 (10)\n")
+}
+
 test "help in another garden doesn't count when playing on from a best" {
   var app = garden_after(1, "{slow_in_1} \r")
   expect type_keys(edit app, "a").contains("Hint: ")

@@ -1,12 +1,20 @@
 // The list of gardens, and the pages of rules.
 import ../app { App }
 import ../pages { RulesPage }
-import ../view { escape, first_garden, right, screen_after }
+import ../view { down, escape, first_garden, left, right, screen_after, type_keys, up }
 
 test "the title page opens any garden, and Esc returns to it" {
   expect screen_after(App.new(), "").contains("> 1. The Kitchen Garden")
   expect screen_after(App.new(), "k\r").contains(each("8. The King's Labyrinth", "G L S"))
   expect screen_after(App.new(), "j\r{escape}").contains("> 2. The Rose Walk")
+}
+
+test "the list wraps around, and ← and → do nothing there" {
+  var app = App.new()
+  first = type_keys(edit app, "")
+  for key in [left, right] { expect type_keys(edit app, key) == first }
+  expect type_keys(edit app, up).contains("> 8. The King's Labyrinth")
+  expect type_keys(edit app, down) == first
 }
 
 test "the race waits while the rules are shown" {

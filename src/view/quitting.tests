@@ -50,6 +50,30 @@ test "q goes by the size that the terminal has just been given" {
   expect session.has_quit() == (to == 79)
 }
 
+test "the question can't be answered in a small terminal, and is still there once there's room" {
+  var app = garden_after(1, "{slow_in_1} n j"), session = session_with("q")
+  before = type_keys(edit app, "")
+  expect before.contains("Sunset in 13 steps")
+  _ = render(edit session, edit app)
+
+  session.resize((79, 24))
+  session.send_keys("yn")
+  expect render(edit session, edit app).text().contains("The garden needs 80 columns and 24 rows.")
+  expect not session.has_quit()
+
+  session.resize((80, 24))
+  expect render(edit session, edit app).text() == with_question(before)
+  session.send_keys("n")
+  expect render(edit session, edit app).text() == before
+}
+
+test "Alt-n at the question stays, and then starts the garden again" {
+  var app = garden_after(1, "{slow_in_1} n j q")
+  restarted = type_keys(edit app, "{escape}n")
+  expect restarted.contains("Sunset in 14 steps") and not restarted.contains(quit_question)
+  expect type_keys(edit app, escape).contains("Kitchen Garden      10  12\n")
+}
+
 test "after any catch, on any screen, only q and then y quits, and staying changes nothing" (
   deeds: [(Deed, Press); 8],
 ) {

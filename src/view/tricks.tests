@@ -5,6 +5,12 @@ import ../helpers { SmallGarden }
 import ../race { Race }
 import ../view { TrickPress, app_in, crossing, first_garden, garden_after, screen_after, type_keys }
 
+const sees_nothing = "That head sees nothing worth hiding."
+
+// Where the panel says what each head sees.
+const goat_row = 4
+const serpent_row = 12
+
 test "a block's effect is shown before the vote, and its key takes it back" {
   expect screen_after(app_in("Rw.^.dT"), "g")
     .contains(each("Lion blocks Goat's view.", "Goat →", "→ wins with Goat", "1 block"))
@@ -45,8 +51,6 @@ test "a refusal is also cleared by another trick, a new try or a rewind" {
   expect not screen_after(app_in(">...T"), each("gn", "lgp\r")).contains("nothing worth hiding")
 }
 
-const sees_nothing = "That head sees nothing worth hiding."
-
 test "a block of what only my roar uncovers is refused for that reason, and the roar stays ready" {
   var app = garden_after(5, "l l")
   expect type_keys(edit app, "g").contains(sees_nothing)
@@ -64,6 +68,22 @@ test "only the head that my roar tempts is said to see because of it" {
     .contains("Serpent only sees that because of your roar, which is still ready.")
 }
 
+test "with no block left, that's the reason, even for what only my roar uncovers" {
+  var app = garden_after(3, "r")
+  expect type_keys(edit app, "g")
+    .contains(each("a daisy,", "2 away", "You have no blocks left in this garden."))
+  expect type_keys(edit app, "k").contains(each("1 roar", "Sunset in 15 steps"))
+}
+
+test "a block of what I was about to roar away takes the roar's place" {
+  var app = garden_after(5, "r")
+  aimed = type_keys(edit app, "r")
+  expect aimed.contains("Lion roars a rose over the wall.")
+  expect aimed.lines()[goat_row].contains("sees nothing")
+  expect type_keys(edit app, "g").contains("Lion blocks Goat's view. Now vote.")
+  expect type_keys(edit app, "j").contains(each("1 block", "1 roar"))
+}
+
 test "the reason for refusing a block agrees with what the panel shows of that head" (
   garden: SmallGarden,
   moves: [(TrickPress, Direction); 4],
@@ -72,7 +92,7 @@ test "the reason for refusing a block agrees with what the panel shows of that h
   for (trick, lion) in moves {
     plain = screen_after(app, "")
     has_block = plain.contains("g/s block") and not plain.contains("0 blocks")
-    for (name, key, row) in [("Goat", "g", 4), ("Serpent", "s", 12)] {
+    for (name, key, row) in [("Goat", "g", goat_row), ("Serpent", "s", serpent_row)] {
       is_refused = has_block and plain.lines()[row].contains("sees nothing,")
       for aims in 0..=4 {
         screen = screen_after(app, "r".repeat(aims) + key)

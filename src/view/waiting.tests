@@ -4,7 +4,7 @@ import ../helpers { best_of }
 import ../levels { LevelIndex }
 import ../view {
   Deed, EarlyLevel, Press, down, escape, first_garden, garden_after, keys_to_line, left, par_in_1,
-  par_in_2, right, screen_after, slow_in_1, slow_in_4, sunset_in_5, type_keys, up,
+  par_in_2, right, screen_after, slow_in_1, slow_in_4, sunset_in_1, sunset_in_5, type_keys, up,
 }
 
 // The numbers of the gardens whose lines say "waiting".
@@ -126,6 +126,15 @@ test "a best's replay says which waiting race Enter drops, and a race's own repl
 test "a best's replay tells of a race that waits in the same garden, beside a better vote" {
   screen = screen_after(garden_after(1, "{slow_in_1} {escape} p {down} \r {escape}"), "p{down}a")
   expect screen.contains("Better: vote →.") and warned_of(screen) == 1
+}
+
+test "a best's replay tells of a race that waits after sunset, and Esc leaves it waiting" {
+  var app = garden_after(1, "{slow_in_1} n")
+  sunset = type_keys(edit app, sunset_in_1)
+  expect sunset.contains("The sun has set")
+  watched = type_keys(edit app, "{escape}p")
+  expect watched.contains("Replay 1 of 12.") and warned_of(watched) == 1
+  expect type_keys(edit app, "{escape}\r") == sunset
 }
 
 test "a race that waits is only ever dropped from a screen that names it" (
