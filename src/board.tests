@@ -1,6 +1,6 @@
 import ./chase { Allowance, Trick }
 import ./garden { Plan }
-import ./helpers { arrow, chase_in, style_at, text_at }
+import ./helpers { after_trying, arrow, chase_in, style_at, text_at }
 import ./levels
 
 fn drawn(chase: Chase) -> Frame {
@@ -96,9 +96,8 @@ test "a rose under the tail doesn't look like a daisy" {
 fn shape_of_tile(tile: Tile, spot: Spot, is_under_tail: Bool, trick: Trick?) -> [Text; 2] {
   plan = Plan(if spot.y == 0 { ">.{tile.mark}T" } else { ">..T\n##{tile.mark}" })
   tail = if is_under_tail { spot } else { plan.tail }
-  var chase = Chase(Plan { ..plan, tail }, 9, Allowance { blocks: 1, roars: 1 })
-  if trick is some(tried) { _ = chase.prepare(tried) }
-  shape_at(drawn(chase), spot.x, spot.y)
+  chase = Chase(Plan { ..plan, tail }, 9, Allowance { blocks: 1, roars: 1 })
+  shape_at(drawn(after_trying(chase, trick)), spot.x, spot.y)
 }
 
 test "no two tiles look alike, under the tail, a gaze or a trick's label" {

@@ -1,5 +1,6 @@
 // Sets up small chases, solves them the slow way, and reads back what was drawn.
 import extra/tui { Frame, Style }
+import ./app { App }
 import ./best { Best }
 import ./chase { Allowance, Chase, Trick }
 import ./garden { Plan, Tile }
@@ -8,10 +9,32 @@ import ./neighbors { Neighbor }
 import ./race { Race }
 import ./search { Move }
 
-pub fn chase_in(drawing: Str, trick: Trick? = none) -> Chase {
-  var chase = Chase(Plan(drawing), 9, Allowance { blocks: 1, roars: 1 })
+// The lion has one block and one roar. A trick that's given has to be allowed.
+pub fn chase_in(drawing: Str, trick: Trick? = none, daylight: Size = 9) -> Chase {
+  var chase = Chase(Plan(drawing), daylight, Allowance { blocks: 1, roars: 1 })
   if trick is some(chosen) { expect chase.prepare(chosen) is none }
   chase
+}
+
+// The lion has no tricks.
+pub fn race_after(drawing: Str, daylight: Size, votes: [Direction]) -> Race {
+  var race = Race(Chase(Plan(drawing), daylight))
+  for lion in votes { race.vote(lion) }
+  race
+}
+
+// The game, with this chase on the screen in place of the first garden's.
+pub fn app_with(start: Chase) -> App { App { ..App.new(), screen: :race, race: Race(start) } }
+
+// Readies a trick that was drawn at random. If it's none or it's refused, nothing changes.
+pub fn after_trying(take chase: Chase, trick: Trick?) -> Chase {
+  if trick is some(tried) { _ = chase.prepare(tried) }
+  chase
+}
+
+// The same in the game, which shows any refusal.
+pub fn try_trick(edit app: App, trick: Trick?) {
+  if trick is some(tried) { app.refusal = app.race.prepare(tried) }
 }
 
 // A catch in so many steps, of which all but the last two bump into the wall.

@@ -1,7 +1,7 @@
-import ./chase { Trick }
 import ./garden { Plan }
-import ./helpers { arrow, chase_in, line_at, style_at }
+import ./helpers { after_trying, arrow, chase_in, line_at, style_at }
 import ./levels { LevelIndex }
+import ./search { Move }
 
 fn forecast_of(chase: Chase) -> Frame {
   var frame = Frame.new((80, 24))
@@ -36,12 +36,12 @@ fn hindsight(chase: Chase, lion: Direction) -> Text {
 
 test "every forecast comes true, and stands out if the lion gets its way" (
   level: LevelIndex,
-  moves: [(Trick?, Direction); 22],
+  moves: [Move; 22],
 ) {
   var chase = levels.all[level].start()
-  for (trick, choice) in moves {
+  for move in moves {
     if chase.ending() is not none { break }
-    if trick is some(tried) { _ = chase.prepare(tried) }
+    chase = after_trying(chase, move.trick)
 
     frame = forecast_of(chase)
     for index, lion in Direction.all {
@@ -51,7 +51,7 @@ test "every forecast comes true, and stands out if the lion gets its way" (
       expect style_at(frame, left, row).bold == (next.chimera == chase.chimera.away(lion))
     }
 
-    chase = chase.after(choice)
+    chase = chase.after(move.vote)
   }
 }
 

@@ -1,11 +1,5 @@
-import ./garden { Plan }
 import ./grid { Spot }
-
-fn race_after(drawing: Str, daylight: Size, votes: [Direction]) -> Race {
-  var race = Race(Chase(Plan(drawing), daylight))
-  for lion in votes { race.vote(lion) }
-  race
-}
+import ./helpers { race_after }
 
 test "the lion picks between the goat's way, the serpent's, and straight on" {
   crossing = "#.\nd^wT\n#."

@@ -1,15 +1,11 @@
-import ./chase { Chase }
-import ./garden { Plan }
 import ./grid { Direction }
-import ./race { Race }
+import ./helpers { race_after }
 
-fn replay_of(drawing: Str, votes: [Direction], daylight: Size = 20) -> Replay {
-  var race = Race(Chase(Plan(drawing), daylight))
-  for lion in votes { race.vote(lion) }
-  Replay(race.steps) else panic("no vote was held")
+fn replay_of(race: Race) -> Replay { Replay(race.steps) else panic("no vote was held") }
+
+fn mishap_in(drawing: Str, lion: Direction) -> Mishap? {
+  mishap(race_after(drawing, 20, [lion]).steps[0])
 }
-
-fn mishap_in(drawing: Str, lion: Direction) -> Mishap? { mishap(replay_of(drawing, [lion]).step()) }
 
 test mishap_in {
   "d^w.T", :north => :delay(1)  // a bump
@@ -21,20 +17,20 @@ test "an outvoted lion or a step away from the tail isn't blamed if it costs not
   expect mishap_in(">..T", :north) is none
 
   // Both neighbors want to go west first, and the tail is still caught after that.
-  detour = replay_of("dw>.T", [:west]).step()
+  detour = race_after("dw>.T", 20, [:west]).steps[0]
   expect mishap(detour) is none and detour.quickest_after is not none
 }
 
 test "the catch isn't a wrong turn, whoever voted for it" { expect mishap_in(">T", :west) is none }
 
 test "a delay past sunset loses the race, and nothing after that is blamed" {
-  steps = replay_of("d...>...wT", [Direction.west; 3], daylight: 7).steps
+  steps = race_after("d...>...wT", 7, [Direction.west; 3]).steps
   expect steps.map(step => mishap(step)) == [:delay(2), :lost, none]
 }
 
 // The second and fourth steps are wrong turns.
 fn stroll() -> Replay {
-  replay_of("d.>......wT", [:east, :west, :east, :west, :east, :east])
+  replay_of(race_after("d.>......wT", 20, [:east, :west, :east, :west, :east, :east]))
 }
 
 test "playing pauses at every wrong turn and at the end, and then starts over" {
@@ -46,7 +42,7 @@ test "playing pauses at every wrong turn and at the end, and then starts over" {
   }
 
   expect pauses == [1, 3, 5, 1]
-  expect not replay_of("d.>..wT", [:west, :east]).is_playing
+  expect not replay_of(race_after("d.>..wT", 20, [:west, :east])).is_playing
 }
 
 test "a better move goes when the replay plays on" {
@@ -60,7 +56,7 @@ test "a better move goes when the replay plays on" {
 }
 
 test "a replay of just one step can be stopped" {
-  var replay = replay_of(">...T", [:east])
+  var replay = replay_of(race_after(">...T", 20, [:east]))
   expect replay.is_playing
   replay.toggle_playing()
   expect not replay.is_playing

@@ -1,12 +1,15 @@
-import ./chase { Trick }
 import ./grid { Direction }
-import ./helpers { SmallGarden, arrow, best_of, chase_in, fewest_steps, line_at, style_at, text_at }
-import ./race { Race, Step }
+import ./helpers {
+  SmallGarden, app_with, arrow, best_of, chase_in, fewest_steps, line_at, style_at, text_at,
+  try_trick,
+}
+import ./race { Step }
 import ./replay { Mishap }
+import ./search { Move }
 
 // The tail is cornered five steps to the east, so a step to the west is a wrong turn.
 fn after_votes(votes: [Direction]) -> App {
-  var app = App { ..App.new(), screen: :race, race: Race(chase_in("d.>...wT")) }
+  var app = app_with(chase_in("d.>...wT"))
   for lion in votes { app.vote(lion) }
   app
 }
@@ -47,18 +50,18 @@ fn scenery(frame: Frame) -> List<Text> {
 
 test "the replay of any race shows each vote as the player saw it, and marks its wrong turns" (
   level: LevelIndex,
-  moves: [(Trick?, Direction); 22],
+  moves: [Move; 22],
 ) {
   var app = App.new(), seen = List<List<Text>>(), reports = List<Text>()
   app.enter(level)
-  for (trick, lion) in moves {
+  for move in moves {
     if app.race.now.ending() is not none { break }
-    if trick is some(tried) { _ = app.race.prepare(tried) }
+    try_trick(edit app, move.trick)
 
     frame = draw(app)
     seen.push(scenery(frame))
     if not app.race.steps.is_empty() { reports.push(text_at(frame, 1, report_row, board.columns)) }
-    app.vote(lion)
+    app.vote(move.vote)
   }
 
   offer = line_at(draw(app), 1, report_row + 3)
@@ -107,18 +110,18 @@ fn fair_verdict(index: Int, step: Step) -> Text {
 }
 
 // A vote with its trick, or going back to play on from a step.
-type Move = vote(Trick?, Direction) | rewind(u8)
+type Action = play(Move) | rewind(u8)
 
 test "a vote is blamed just if it puts off the quickest catch, and for what it cost" (
   garden: SmallGarden,
-  moves: [Move; 12],
+  actions: [Action; 12],
 ) {
-  var app = App { ..App.new(), screen: :race, race: Race(garden.start()) }
-  for move in moves {
-    match move {
-      :vote(trick, lion) => {
-        if trick is some(tried) { _ = app.race.prepare(tried) }
-        app.vote(lion)
+  var app = app_with(garden.start())
+  for action in actions {
+    match action {
+      :play(move) => {
+        try_trick(edit app, move.trick)
+        app.vote(move.vote)
       }
       :rewind(index) => if index < app.race.steps.size { app.race.rewind(index) }
     }
@@ -129,12 +132,12 @@ test "a vote is blamed just if it puts off the quickest catch, and for what it c
 }
 
 // Plays to the end, and checks that the wrong turns account for how the race came out.
-fn expect_accounted_for(start: Chase, par: Int, moves: [(Trick?, Direction)]) {
-  var app = App { ..App.new(), screen: :race, race: Race(start) }
-  for (trick, lion) in moves {
-    if trick is some(tried) { _ = app.race.prepare(tried) }
+fn expect_accounted_for(start: Chase, par: Int, moves: [Move]) {
+  var app = app_with(start)
+  for move in moves {
+    try_trick(edit app, move.trick)
     expect not draw(app).text().contains("rong turn") or app.race.now.ending() is not none
-    app.vote(lion)
+    app.vote(move.vote)
   }
 
   var blamed = verdicts(app).filter(verdict => verdict != "")
@@ -150,7 +153,7 @@ fn expect_accounted_for(start: Chase, par: Int, moves: [(Trick?, Direction)]) {
 test "a win's costs add up to the steps over par, and a loss ends with the vote that lost it" (
   level: LevelIndex,
   garden: SmallGarden,
-  moves: [(Trick?, Direction); 22],
+  moves: [Move; 22],
 ) {
   expect_accounted_for(levels.starts[level], levels.all[level].par, moves)
   if fewest_steps(garden.start()) is some(par) { expect_accounted_for(garden.start(), par, moves) }
@@ -200,7 +203,7 @@ fn expect_legible(app: App) {
 
 test "nothing on any screen is drawn in the color of its background" (
   level: LevelIndex,
-  moves: [(Trick?, Direction); 22],
+  moves: [Move; 22],
 ) {
   var app = App.new()
   expect_legible(app)
@@ -209,10 +212,10 @@ test "nothing on any screen is drawn in the color of its background" (
   expect_legible(after_votes([Direction.east; 5]))
 
   app.enter(level)
-  for (trick, lion) in moves {
-    if trick is some(tried) { app.refusal = app.race.prepare(tried) }
+  for move in moves {
+    try_trick(edit app, move.trick)
     expect_legible(app)
-    app.vote(lion)
+    app.vote(move.vote)
   }
 
   app.watch_replay()

@@ -1,5 +1,5 @@
 import ./garden { Plan }
-import ./helpers { SmallGarden, chase_in, fair_move, fewest_steps }
+import ./helpers { SmallGarden, after_trying, chase_in, fair_move, fewest_steps }
 import ./levels
 
 test "the quickest catch from the start of each garden is its par" {
@@ -19,14 +19,14 @@ test "a trick that's ready can be taken back" {
 
 test "at every moment of a race, it agrees with a search that leaves nothing out" (
   garden: SmallGarden,
-  moves: [(Trick?, Direction); 8],
+  moves: [Move; 8],
 ) {
   var chase = garden.start()
-  for (trick, lion) in moves {
+  for move in moves {
     if chase.ending() is not none { break }
-    if trick is some(tried) { _ = chase.prepare(tried) }
+    chase = after_trying(chase, move.trick)
 
-    chase = chase.after(lion)
+    chase = chase.after(move.vote)
     expect quickest_catch(chase) == fewest_steps(chase)
   }
 }
@@ -42,7 +42,7 @@ test "at every moment of a race, the best move is the first of the quickest" (
 ) {
   var chase = garden.start()
   for move in moves {
-    if move.trick is some(tried) { _ = chase.prepare(tried) }
+    chase = after_trying(chase, move.trick)
     expect best_move(chase, quickest_catch(chase) else chase.daylight) == fair_move(chase)
     if chase.ending() is not none { break }
 

@@ -1,9 +1,7 @@
 // What the tests in view/ share. They press keys and read the screen, with no terminal.
 import extra/tui { Frame }
-import ./chase { Allowance, Chase }
-import ./garden { Plan }
+import ./helpers { app_with, chase_in }
 import ./levels { LevelIndex }
-import ./race { Race }
 
 pub const up = "\x1b[A"
 pub const down = "\x1b[B"
@@ -71,10 +69,7 @@ pub const corridor = "d.>....wT"  // A step to the west is a wrong turn.
 pub fn first_garden() -> App { App { ..App.new(), screen: :race } }
 
 pub fn app_in(drawing: Str, daylight: Size = 9) -> App {
-  App {
-    ..first_garden(),
-    race: Race(Chase(Plan(drawing), daylight, Allowance { blocks: 1, roars: 1 })),
-  }
+  app_with(chase_in(drawing, daylight: daylight))
 }
 
 // Starts a garden from the list, where they're numbered from 1, and types all but the spaces.

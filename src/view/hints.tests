@@ -1,6 +1,6 @@
 // What `a` shows: a hint, "No catch is left" or a better vote.
 import ../app { App }
-import ../helpers { fewest_steps }
+import ../helpers { fewest_steps, try_trick }
 import ../levels { LevelIndex }
 import ../search { Move }
 import ../view {
@@ -86,7 +86,7 @@ test "from anywhere in a race, the hints catch the tail on the step that the fir
   var app = App.new()
   app.enter(level)
   for move in moves {
-    if move.trick is some(tried) { _ = app.race.prepare(tried) }
+    try_trick(edit app, move.trick)
     app.vote(move.vote)
   }
 

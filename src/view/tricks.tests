@@ -1,9 +1,7 @@
 // Blocks and roars, and the reasons for refusing them.
-import ../app { App }
 import ../grid { Direction }
-import ../helpers { SmallGarden }
-import ../race { Race }
-import ../view { TrickPress, app_in, crossing, first_garden, garden_after, screen_after, type_keys }
+import ../helpers { SmallGarden, app_with }
+import ../view { TrickPress, app_in, crossing, garden_after, screen_after, type_keys }
 
 const sees_nothing = "That head sees nothing worth hiding."
 
@@ -88,7 +86,7 @@ test "the reason for refusing a block agrees with what the panel shows of that h
   garden: SmallGarden,
   moves: [(TrickPress, Direction); 4],
 ) {
-  var app = App { ..first_garden(), race: Race(garden.start()) }
+  var app = app_with(garden.start())
   for (trick, lion) in moves {
     plain = screen_after(app, "")
     has_block = plain.contains("g/s block") and not plain.contains("0 blocks")
