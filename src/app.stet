@@ -1,5 +1,5 @@
 // The state of the interface. This module knows nothing about the screen.
-import ./best { Best }
+import ./best { Best, Bests }
 import ./chase { Refusal, Trick }
 import ./grid { Direction }
 import ./levels { LevelIndex }
@@ -22,40 +22,12 @@ pub data App {
   race: Race,                     // It's kept behind the title page, until another starts.
   refusal: Refusal? = none,       // why the last key did nothing
   is_confirming_quit: Bool = false,
-
-  // The quickest catch in each garden, without help and with it.
-  best: [Best?; levels.count] = [none; levels.count],
-  helped_best: [Best?; levels.count] = [none; levels.count],
+  bests: [Bests; levels.count] = [Bests(); levels.count],
 }
 
 pub fn App.new() -> App { App { level: 0, race: Race(levels.starts[0]) } }
 
-pub spec fn App.has_bests_of(self, earlier: App) -> Bool {
-  @best == earlier.best and @helped_best == earlier.helped_best
-}
-
-pub fn App.has_any_best(self) -> Bool {
-  @best.any(best => best is not none) or @helped_best.any(best => best is not none)
-}
-
-// The quicker of a garden's two bests, or the unhelped one if they tie.
-pub fn App.lowest_best(self, level: LevelIndex) -> Best? {
-  claim result == @best[level] or result == @helped_best[level]
-  claim every is_helped: Bool {
-    if @best_in(level, is_helped) is some(other) {
-      result is some(lowest) and lowest.race.steps.size <= other.race.steps.size
-    }
-  }
-
-  claim if @best[level]?.race.steps.size == result?.race.steps.size { result == @best[level] }
-
-  helped = @helped_best[level] else return @best[level]
-  if @best[level] is some(unhelped) and unhelped.score() <= helped.score() {
-    unhelped
-  } else {
-    helped
-  }
-}
+pub fn App.has_any_best(self) -> Bool { @bests.any(bests => bests.has_catch()) }
 
 // The garden of the race or the replay that's on the screen.
 pub fn App.shown_level(self) -> LevelIndex {
@@ -85,7 +57,7 @@ pub fn App.is_waiting(self, level: LevelIndex) -> Bool {
 
 // Returns to the race that waits in the selected garden, or else starts one there.
 pub fn App.open_selected(edit self) {
-  claim @has_bests_of(old self)
+  claim @bests == old @bests
   claim if (old self).is_waiting(old @selected) {
     self == App { ..old self, screen: :race }
   } else {
@@ -105,7 +77,7 @@ pub spec fn App.is_starting(self, level: Int) -> Bool {
 
 // Starts a race from the beginning.
 pub fn App.enter(edit self, level: LevelIndex) {
-  claim @is_starting(level) and @has_bests_of(old self)
+  claim @is_starting(level) and @bests == old @bests
   claim @race.now.daylight == levels.all[level].par + 4
 
   @screen = :race
@@ -116,7 +88,7 @@ pub fn App.enter(edit self, level: LevelIndex) {
 
 // A catch leads to the next garden, and sunset to another try at this one.
 pub fn App.move_on(edit self) {
-  claim @has_bests_of(old self)
+  claim @bests == old @bests
   claim match (old @race).now.ending() {
     some(:caught) if old @level == levels.count - 1 => @screen is :title
     some(:caught) => @is_starting(old @level + 1)
@@ -136,7 +108,7 @@ pub fn App.move_on(edit self) {
 }
 
 pub fn App.watch_replay(edit self) {
-  claim @race == old @race and @level == old @level and @has_bests_of(old self)
+  claim @race == old @race and @level == old @level and @bests == old @bests
   claim @race.steps.is_empty() or (@screen is :replay(film) and film.steps == @race.steps)
 
   if Replay(@race.steps) is some(film) { @screen = :replay(film) }
@@ -146,9 +118,9 @@ pub fn App.watch_best(edit self) {
   claim self == App { ..old self, screen: @screen }
 
   // It has just the steps of that catch, and the last of them catches the tail.
-  claim if @lowest_best(@selected) is some(lowest) {
+  claim if @bests[@selected].lowest() is some(lowest) {
     @screen is :best_replay(film)
-      and film.steps == lowest.race.steps
+      and film.steps == lowest.steps()
       and film.at == 0
       and film.steps.last() is some(last)
       and last.after.chimera == last.after.tail
@@ -156,8 +128,8 @@ pub fn App.watch_best(edit self) {
     self == old self
   }
 
-  best = @lowest_best(@selected) else return
-  if Replay(best.race.steps) is some(film) { @screen = :best_replay(film) }
+  best = @bests[@selected].lowest() else return
+  if Replay(best.steps()) is some(film) { @screen = :best_replay(film) }
 }
 
 pub fn App.close_replay(edit self) {
@@ -170,27 +142,27 @@ pub fn App.close_replay(edit self) {
 // in a copy of its race, which takes the place of any that was waiting.
 pub fn App.take_over(edit self) {
   claim @level == if old @screen is :best_replay(_) { old @selected } else { old @level }
-  claim @has_bests_of(old self)
+  claim @bests == old @bests
   claim if old @screen is :replay(film) and film.steps == (old @race).steps {
     @race.now == film.steps[film.at].before.without_trick() and @race.steps == film.steps[..film.at]
   }
 
   // Playing on from a best neither shakes off its help nor adds any.
   claim if old @screen is :best_replay(film)
-      and (old self).lowest_best(old @selected) is some(lowest)
-      and film.steps == lowest.race.steps {
+      and (old @bests)[old @selected].lowest() is some(lowest)
+      and film.steps == lowest.steps() {
     @race.now == film.steps[film.at].before.without_trick()
       and @race.steps == film.steps[..film.at]
-      and @race.is_helped == lowest.race.is_helped
+      and @race.is_helped == lowest.is_playing_on_helped()
   }
 
-  if @screen is :best_replay(_) {
-    best = @lowest_best(@selected) else panic("the replay has no best behind it")
+  if @screen is :best_replay(film) {
+    best = @bests[@selected].lowest() else panic("the replay has no best behind it")
     @level = @selected
-    @race = best.race
+    @race = best.play_on(film.at)
   }
 
-  if @screen is :replay(film) | :best_replay(film) { @race.rewind(film.at) }
+  if @screen is :replay(film) { @race.rewind(film.at) }
   @screen = :race
   @refusal = none
 }
@@ -212,30 +184,31 @@ pub fn App.take_back(edit self) {
 }
 
 // Whether the bests are `earlier`'s, but for help that may have been shown in this garden. If it
-// was, playing on from the best there is now helped.
+// was, playing on from a best there is now helped.
 pub spec fn App.has_counted_help(self, level: LevelIndex, is_shown: Bool, earlier: App) -> Bool {
-  @helped_best == earlier.helped_best and every garden: LevelIndex {
-    if earlier.best[garden] is some(was) {
-      @best[garden] is some(kept)
-        and kept.race.steps == was.race.steps
-        and kept.race.is_helped == (was.race.is_helped or (is_shown and garden == level))
+  every garden: LevelIndex, is_helped: Bool {
+    if earlier.best_in(garden, is_helped) is some(was) {
+      @best_in(garden, is_helped) is some(kept)
+        and kept.is_same_catch(was)
+        and kept.is_playing_on_helped()
+          == (was.is_playing_on_helped() or (is_shown and garden == level))
     } else {
-      @best[garden] is none
+      @best_in(garden, is_helped) is none
     }
   }
 }
 
 pub fn App.ask(edit self) {
-  claim self == App { ..old self, race: @race, refusal: none, best: @best }
+  claim self == App { ..old self, race: @race, refusal: none, bests: @bests }
   claim @has_counted_help(@level, @race.advice is not none, old self)
 
   @refusal = none
   @race.ask()
-  if @race.advice is not none { @count_help(@level) }
+  if @race.advice is not none { @bests[@level].count_help() }
 }
 
 pub fn App.ask_in_replay(edit self) {
-  claim self == App { ..old self, screen: @screen, race: @race, best: @best }
+  claim self == App { ..old self, screen: @screen, race: @race, bests: @bests }
   claim @race.now == (old @race).now and @race.steps == (old @race).steps
   claim @race.is_helped
     == ((old @race).is_helped or (@screen is :replay(film) and film.better is not none))
@@ -248,19 +221,14 @@ pub fn App.ask_in_replay(edit self) {
   claim match @screen {
     :replay(film) => @has_counted_help(@level, film.better is not none, old self)
     :best_replay(film) => @has_counted_help(@selected, film.better is not none, old self)
-    :title | :race => @has_bests_of(old self)
+    :title | :race => @bests == old @bests
   }
 
   if edit @screen is :replay(film) | :best_replay(film) { film.ask() }
   if @screen is :replay(film) | :best_replay(film) and film.better is not none {
     if @screen is :replay(_) { @race.mark_helped() }
-    @count_help(@shown_level())
+    @bests[@shown_level()].count_help()
   }
-}
-
-// The garden's unhelped best has to remember any help, or playing on from it would shake that off.
-fn App.count_help(edit self, level: LevelIndex) {
-  if edit @best[level] is some(best) { best.mark_helped() }
 }
 
 pub fn App.vote(edit self, direction: Direction) {
@@ -281,28 +249,27 @@ pub fn App.vote(edit self, direction: Direction) {
     if is_catch
         and level == @level
         and is_helped == (old @race).is_helped
-        and not (earlier is some(best) and best.race.steps.size <= taken) {
-      @best_in(level, is_helped) is some(kept) and kept.race == @race
+        and not (earlier is some(best) and best.steps().size <= taken) {
+      @best_in(level, is_helped) is some(kept) and kept.is_just_set_by(@race)
     } else {
       @best_in(level, is_helped) == earlier
     }
   }
 
   // A helped catch never touches an unhelped best.
-  claim if (old @race).is_helped { @best == old @best }
+  claim if (old @race).is_helped {
+    every level: LevelIndex { @bests[level].unhelped == (old @bests)[level].unhelped }
+  }
 
   @refusal = none
   if @race.now.ending() is not none { return }
 
   @race.vote(direction)
-  if @race.now.ending() == :caught {
-    edit best = if @race.is_catch_helped() { @helped_best[@level] } else { @best[@level] }
-    if not (best is some(held) and held.score() <= @race.steps.size) { best = Best(@race) }
-  }
+  if @race.now.ending() == :caught { @bests[@level].record(@race) }
 }
 
 pub spec fn App.best_in(self, level: LevelIndex, is_helped: Bool) -> Best? {
-  if is_helped { @helped_best[level] } else { @best[level] }
+  if is_helped { @bests[level].helped } else { @bests[level].unhelped }
 }
 
 pub fn App.toggle_block(edit self, neighbor: Neighbor) {
@@ -313,7 +280,7 @@ pub fn App.toggle_block(edit self, neighbor: Neighbor) {
     old @race,
   )
   claim @refusal == if before.trick == block { none } else { before.refusal(block) }
-  claim @level == old @level and @has_bests_of(old self)
+  claim @level == old @level and @bests == old @bests
 
   @choose_trick(if @race.now.trick == :block(neighbor) { none } else { :block(neighbor) })
 }
@@ -337,7 +304,7 @@ pub fn App.aim_roar(edit self) {
   }
 
   claim @race.has_only_chosen(@race.now.trick, old @race)
-  claim @level == old @level and @has_bests_of(old self)
+  claim @level == old @level and @bests == old @bests
 
   now = @race.now
   is_aiming = now.trick is some(:roar(_))

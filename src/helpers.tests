@@ -1,7 +1,7 @@
 // Sets up small chases, solves them the slow way, and reads back what was drawn.
 import extra/tui { Frame, Style }
 import ./app { App }
-import ./best { Best }
+import ./best { Bests }
 import ./chase { Allowance, Chase, Trick }
 import ./garden { Plan, Tile }
 import ./grid { Direction }
@@ -38,7 +38,7 @@ pub fn try_trick(edit app: App, trick: Trick?) {
 }
 
 // A catch in so many steps, of which all but the last two bump into the wall.
-pub fn best_of(steps: Size, is_helped: Bool = false) -> Best {
+fn catch_in(steps: Size, is_helped: Bool) -> Race {
   var race = Race(Chase(Plan("d^wT"), steps))
   if is_helped { race.mark_helped() }
   for index in 0..steps {
@@ -46,7 +46,15 @@ pub fn best_of(steps: Size, is_helped: Bool = false) -> Best {
   }
 
   expect race.steps.size == steps and race.now.ending() == :caught
-  Best(race)
+  race
+}
+
+// A garden's bests, by their steps.
+pub fn bests_of(unhelped: Size?, helped: Size? = none) -> Bests {
+  var bests = Bests()
+  if unhelped is some(steps) { bests.record(catch_in(steps, is_helped: false)) }
+  if helped is some(steps) { bests.record(catch_in(steps, is_helped: true)) }
+  bests
 }
 
 // A garden for tests to draw at random, which is small enough to search in full at every vote.

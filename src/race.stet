@@ -231,7 +231,8 @@ fn Race.hint(edit self, fewest: Size) {
   @is_helped = true
 }
 
-// For help that's given outside the garden.
+// For help that doesn't come through `ask`: a better vote in this race's replay, or any help since
+// the best that this race plays on from.
 pub fn Race.mark_helped(edit self) {
   claim self == Race { ..old self, is_helped: true }
 

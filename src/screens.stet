@@ -44,14 +44,14 @@ fn draw_lines(edit frame: Frame, column: Int, top: Int, text: Str, style: Style)
 
 // The list leaves out a helped best unless it's quicker than the unhelped one, or there's no other.
 fn listed_helped_best(app: App, level: LevelIndex) -> Size? {
-  lowest = try app.lowest_best(level)
-  if lowest.race.is_catch_helped() { lowest.score() } else { none }
+  lowest = try app.bests[level].lowest()
+  if lowest.is_catch_helped() { lowest.score() } else { none }
 }
 
 fn draw_garden_list(edit frame: Frame, app: App, left: Int, top: Int) {
   frame.put(left + 28, top, "par  best", ink(palette.faint))
   for index, level in levels.all {
-    var best: Text = match app.best[index]?.score() {
+    var best: Text = match app.bests[index].unhelped?.score() {
       some(steps) => if steps == level.par { "{steps} *" } else { "{steps}" }
       none => "-"
     }
@@ -72,8 +72,7 @@ fn draw_garden_list(edit frame: Frame, app: App, left: Int, top: Int) {
     frame.put(left, top + 1 + index, line, style)
   }
 
-  catches = List.filled_by(levels.count, level => app.best[level] else app.helped_best[level])
-  if catches.all(best => best is not none) {
+  if app.bests.all(bests => bests.has_catch()) {
     frame.put(
       left + 5,
       top + levels.count + 2,

@@ -1,6 +1,6 @@
 import ./grid { Direction }
 import ./helpers {
-  SmallGarden, app_with, arrow, best_of, chase_in, fewest_steps, line_at, style_at, text_at,
+  SmallGarden, app_with, arrow, bests_of, chase_in, fewest_steps, line_at, style_at, text_at,
   try_trick,
 }
 import ./race { Step }
@@ -168,7 +168,7 @@ test "a garden shows its own tip, and a catch its own steps and par" {
 
 test "the title page has each garden's own best, and stars only those at par" {
   var app = App.new()
-  (app.best[0], app.best[2]) = (best_of(11), best_of(12))
+  (app.bests[0], app.bests[2]) = (bests_of(11), bests_of(12))
   screen = draw(app).text()
   expect screen.contains(
     each("Garden      10  11\n", "Walk           10  -\n", "Court       12  12 *\n")
@@ -177,10 +177,9 @@ test "the title page has each garden's own best, and stars only those at par" {
 }
 
 // Returns what the list says after the first garden's par, and whether it explains the brackets.
-fn listed(best: Size?, helped_best: Size?) -> (Text, Bool) {
+fn listed(unhelped: Size?, helped: Size?) -> (Text, Bool) {
   var app = App.new()
-  app.best[0] = best.map(steps => best_of(steps))
-  app.helped_best[0] = helped_best.map(steps => best_of(steps, is_helped: true))
+  app.bests[0] = bests_of(unhelped, helped)
   (line_at(draw(app), 64, 8), draw(app).text().contains("( ) with help"))
 }
 

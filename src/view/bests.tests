@@ -1,7 +1,7 @@
 // Which catches are kept as bests, and their replays from the list.
 import ../app { App }
 import ../best { Best }
-import ../helpers { best_of }
+import ../helpers { bests_of }
 import ../levels { LevelIndex }
 import ../pages
 import ../race { Race }
@@ -13,29 +13,30 @@ import ../view {
 
 test "the title page keeps each garden's quickest catch" {
   var app = App.new()
-  app.best[0] = best_of(each(10, 12))
+  app.bests[0] = bests_of(each(10, 12))
   expect type_keys(edit app, "\r{par_in_1}{escape}").contains("10  10 *")
 
-  var slower = App { ..app_in(">...T"), best: [best_of(3); levels.count] }
+  var slower = App { ..app_in(">...T"), bests: [bests_of(3); levels.count] }
   _ = type_keys(edit slower, "llll")
-  expect slower.race.now.ending() == :caught and slower.best[0] == best_of(3)
+  expect slower.race.now.ending() == :caught and slower.bests[0] == bests_of(3)
 }
 
 test "a catch that only equals a best of its kind doesn't take its place" {
   help = each("", "a g")
   var app = garden_after(2, "{help} {other_par_in_2}")
-  first = app.race
+  var first = Best(app.race)
+  if help != "" { first.count_help() }  // The second race asks again.
   expect type_keys(edit app, "n{help}{par_in_2}").contains("That took 10 steps")
-  expect (app.best[1] else app.helped_best[1])?.race == first
+  expect (app.bests[1].unhelped else app.bests[1].helped) == first
 }
 
 test "each kind of best only gives way to a quicker catch of its own kind" {
   var app = garden_after(4, "a s {slow_in_4}")
-  expect (app.best[3]?.score(), app.helped_best[3]?.score()) == (none, 16)
+  expect (app.bests[3].unhelped?.score(), app.bests[3].helped?.score()) == (none, 16)
   _ = type_keys(edit app, "n")
   _ = follow_hints(edit app, 14)
   _ = type_keys(edit app, "nas{slow_in_4}n{slow_in_4}")
-  expect (app.best[3]?.score(), app.helped_best[3]?.score()) == (16, 14)
+  expect (app.bests[3].unhelped?.score(), app.bests[3].helped?.score()) == (16, 14)
 }
 
 test "the hints win every garden at par, which counts as all caught but earns no star" {
@@ -50,34 +51,43 @@ test "the hints win every garden at par, which counts as all caught but earns no
   for line in pages.story.lines() { expect list.contains(line) }
 }
 
+fn garden_with_help_shown(app: App) -> LevelIndex? {
+  match app.screen {
+    :race if app.race.advice is not none => app.level
+    :replay(film) if film.better is not none => app.level
+    :best_replay(film) if film.better is not none => app.selected
+    else => none
+  }
+}
+
 test "only a catch changes a best, and the race waits behind the other screens" (
   level: LevelIndex,
   presses: [Press; 24],
 ) {
-  var app = App { ..App.new(), best: [best_of(99); levels.count] }
+  var app = App { ..App.new(), bests: [bests_of(99); levels.count] }
   app.enter(level)
   for press in presses {
     before = app
     _ = type_keys(edit app, press.key)
 
-    var best = copy before.best, helped_best = copy before.helped_best
+    var unhelped = before.bests.map(bests => bests.unhelped)
+    var helped = before.bests.map(bests => bests.helped)
     if before.race.now.ending() is none and app.race.now.ending() == :caught {
-      edit kind = if before.race.is_helped { helped_best } else { best }
+      edit kind = if before.race.is_helped { helped } else { unhelped }
       if app.race.steps.size < (kind[before.level]?.score() else 99) {
         kind[before.level] = Best(app.race)
       }
     }
 
-    if app.screen is :replay(film) | :best_replay(film) and film.better is not none {
-      shown = if app.screen is :replay(_) { app.level } else { app.selected }
-      if edit best[shown] is some(kept) { kept.mark_helped() }
+    if garden_with_help_shown(app) is some(shown) {
+      if edit unhelped[shown] is some(kept) { kept.count_help() }
+      if edit helped[shown] is some(kept) { kept.count_help() }
     }
 
-    if app.screen is :race and app.race.advice is not none {
-      if edit best[app.level] is some(kept) { kept.mark_helped() }
+    for index, bests in app.bests {
+      expect bests.unhelped == unhelped[index] and bests.helped == helped[index]
     }
 
-    expect app.best == best and app.helped_best == helped_best
     if before.rules_page is not none or (before.screen is not :race and press != :enter) {
       var race = copy before.race
       if app.screen is :replay(film) and film.better is not none { race.mark_helped() }

@@ -36,7 +36,7 @@ test "help after a catch leaves that catch alone, but the race's next one is hel
   caught = type_keys(edit app, "")
   expect caught.contains("That took 16 steps, and par is 14.")
   expect type_keys(edit app, "apa{right}{left}{escape}{each("", "l")}") == caught
-  expect app.helped_best[3] is none
+  expect app.bests[3].helped is none
 
   expect type_keys(edit app, "p\r{par_in_4}").contains("That took 14 steps with help, and par")
   both = type_keys(edit app, "u{escape}")

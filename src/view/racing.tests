@@ -97,7 +97,7 @@ test "the whole game can be played through at par" {
   wins = [par_in_1, par_in_2, par_in_3, par_in_4, par_in_5, par_in_6, par_in_7, par_in_8]
   var app = App.new()
   expect type_keys(edit app, "\r{wins.join("\r")}\r").contains("All caught!")
-  for index, level in levels.all { expect app.best[index]?.score() == level.par }
+  for index, level in levels.all { expect app.bests[index].unhelped?.score() == level.par }
 }
 
 test "whatever is pressed, each step on record follows from the one before" (

@@ -1,6 +1,6 @@
 // The race that waits behind the list, what drops it, and the warning of that.
 import ../app { App }
-import ../helpers { best_of }
+import ../helpers { bests_of }
 import ../levels { LevelIndex }
 import ../view {
   Deed, EarlyLevel, Press, down, escape, first_garden, garden_after, keys_to_line, left, par_in_1,
@@ -65,7 +65,7 @@ test "leaving a race for the list and coming back changes nothing in it" (
   has_bests: Bool,
 ) {
   var app = App.new()
-  if has_bests { app.best = [best_of(3); levels.count] }
+  if has_bests { app.bests = [bests_of(3); levels.count] }
   app.enter(level)
   for (press, stray) in presses {
     screen = type_keys(edit app, press.key)
@@ -162,7 +162,7 @@ test "a race that waits is only ever dropped from a screen that names it" (
 test "the warning is on every step of the longest replay, and covers nothing" {
   longest = levels.starts.map(start => start.daylight).max() else panic("there's no garden")
   var plain = App.new(), warned = garden_after(8, "l {escape} {down}")
-  (plain.best[0], warned.best[0]) = (best_of(longest), best_of(longest))
+  (plain.bests[0], warned.bests[0]) = (bests_of(longest), bests_of(longest))
   for index in 0..longest {
     keys = if index == 0 { "pa" } else { "la" }
     (under, over) = (type_keys(edit plain, keys), type_keys(edit warned, keys))
