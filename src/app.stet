@@ -9,17 +9,17 @@ import ./race { Race }
 import ./replay { Replay }
 
 pub type Screen =
-  | title
+  | list
   | race
   | replay(Replay)
   | best_replay(Replay)  // of the selected garden's lowest best
 
 pub data App {
-  screen: Screen = :title,
+  screen: Screen = :list,
   rules_page: RulesPage? = none,  // It covers the screen, which waits.
-  selected: LevelIndex = 0,       // the garden that the title page's list points at
+  selected: LevelIndex = 0,       // the garden that the list points at
   level: LevelIndex,              // the garden that the race is in
-  race: Race,                     // It's kept behind the title page, until another starts.
+  race: Race,                     // It's kept behind the list, until another starts.
   refusal: Refusal? = none,       // why the last key did nothing
   is_confirming_quit: Bool = false,
   bests: [Bests; levels.count] = [Bests(); levels.count],
@@ -29,12 +29,23 @@ pub fn App.new() -> App { App { level: 0, race: Race(levels.starts[0]) } }
 
 pub fn App.has_any_best(self) -> Bool { @bests.any(bests => bests.has_catch()) }
 
+pub fn App.open_quit_question(edit self) { @is_confirming_quit = true }
+pub fn App.close_quit_question(edit self) { @is_confirming_quit = false }
+
+// The rules always open at their first page.
+pub fn App.toggle_rules(edit self) {
+  @rules_page = if @rules_page is none { :chase } else { none }
+}
+
+pub fn App.turn_rules_to(edit self, page: RulesPage) { @rules_page = page }
+pub fn App.close_rules(edit self) { @rules_page = none }
+
 // The garden of the race or the replay that's on the screen.
 pub fn App.shown_level(self) -> LevelIndex {
   if @screen is :best_replay(_) { @selected } else { @level }
 }
 
-// Moves up or down the title page's list of gardens, which wraps around.
+// Moves up or down the list of gardens, which wraps around.
 pub fn App.browse(edit self, by: Int) {
   claim self == App { ..old self, selected: @selected }
 
@@ -42,9 +53,9 @@ pub fn App.browse(edit self, by: Int) {
 }
 
 pub fn App.show_list(edit self) {
-  claim self == App { ..old self, screen: :title, selected: old @level }
+  claim self == App { ..old self, screen: :list, selected: old @level }
 
-  @screen = :title
+  @screen = :list
   @selected = @level
 }
 
@@ -90,7 +101,7 @@ pub fn App.enter(edit self, level: LevelIndex) {
 pub fn App.move_on(edit self) {
   claim @bests == old @bests
   claim match (old @race).now.ending() {
-    some(:caught) if old @level == levels.count - 1 => @screen is :title
+    some(:caught) if old @level == levels.count - 1 => @screen is :list
     some(:caught) => @is_starting(old @level + 1)
     some(:sunset) => @is_starting(old @level)
     none => self == old self
@@ -135,12 +146,12 @@ pub fn App.watch_best(edit self) {
 pub fn App.close_replay(edit self) {
   claim self == App { ..old self, screen: @screen }
 
-  @screen = if @screen is :best_replay(_) { :title } else { :race }
+  @screen = if @screen is :best_replay(_) { :list } else { :race }
 }
 
 // Leaves the replay, to hold the vote that it was showing over again. From a best's replay, that's
 // in a copy of its race, which takes the place of any that was waiting.
-pub fn App.take_over(edit self) {
+pub fn App.play_on(edit self) {
   claim @level == if old @screen is :best_replay(_) { old @selected } else { old @level }
   claim @bests == old @bests
   claim if old @screen is :replay(film) and film.steps == (old @race).steps {
@@ -221,7 +232,7 @@ pub fn App.ask_in_replay(edit self) {
   claim match @screen {
     :replay(film) => @has_counted_help(@level, film.better is not none, old self)
     :best_replay(film) => @has_counted_help(@selected, film.better is not none, old self)
-    :title | :race => @bests == old @bests
+    :list | :race => @bests == old @bests
   }
 
   if edit @screen is :replay(film) | :best_replay(film) { film.ask() }

@@ -1,4 +1,4 @@
-// What the title page and the rules page say.
+// The picture and the story beside the list of gardens, and the pages of rules.
 
 pub const banner = [
   "█▀█ █ █ ▀█▀ █ █ █▀█ ▀█▀ █▀▀ █▀▄",

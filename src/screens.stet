@@ -82,7 +82,7 @@ fn draw_garden_list(edit frame: Frame, app: App, left: Int, top: Int) {
   }
 }
 
-fn title(app: App) -> Frame {
+fn list(app: App) -> Frame {
   var frame = blank((columns, rows))
   draw_lines(edit frame, 24, 1, pages.banner.join("\n"), ink(gold))
   frame.put(27, 4, "b y   y o u r   h e a d s", bold(palette.cream))
@@ -259,7 +259,7 @@ fn current_screen(app: App) -> Frame {
   if app.rules_page is some(page) { return rules(page) }
 
   match app.screen {
-    :title => title(app)
+    :list => list(app)
     :race => if app.race.now.ending() is some(ending) { outcome(app, ending) } else { play(app) }
     :replay(film) | :best_replay(film) => playback(app, film)
   }

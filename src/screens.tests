@@ -166,7 +166,7 @@ test "a garden shows its own tip, and a catch its own steps and par" {
     .contains(each("That took 5 steps, and par is 12.", "Enter go on"))
 }
 
-test "the title page has each garden's own best, and stars only those at par" {
+test "the list has each garden's own best, and stars only those at par" {
   var app = App.new()
   (app.bests[0], app.bests[2]) = (bests_of(11), bests_of(12))
   screen = draw(app).text()

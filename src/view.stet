@@ -25,7 +25,7 @@ fn pressed_direction() -> Direction? {
   none
 }
 
-fn handle_title_keys(edit app: App) {
+fn handle_list_keys(edit app: App) {
   if pressed_direction() is some(direction) { app.browse(direction.dy) }
   if ui.is_pressed(:enter) { app.open_selected() }
   if ui.is_pressed(:char('p')) { app.watch_best() }
@@ -59,21 +59,21 @@ fn handle_replay_keys(edit film: Replay) {
 
 fn handle_rules_keys(edit app: App) {
   match pressed_direction() {
-    some(:west | :north) => app.rules_page = :chase
-    some(:east | :south) => app.rules_page = :help
+    some(:west | :north) => app.turn_rules_to(:chase)
+    some(:east | :south) => app.turn_rules_to(:help)
     none => {}
   }
 
-  if ui.is_pressed(:escape) or ui.is_pressed(:enter) { app.rules_page = none }
+  if ui.is_pressed(:escape) or ui.is_pressed(:enter) { app.close_rules() }
 }
 
 // Bests aren't saved, so quitting loses them.
 fn handle_quit_keys(edit app: App) {
   if app.is_confirming_quit {
     if ui.is_pressed(:char('y')) { ui.quit() }
-    if ui.is_pressed(:char('n')) or ui.is_pressed(:escape) { app.is_confirming_quit = false }
+    if ui.is_pressed(:char('n')) or ui.is_pressed(:escape) { app.close_quit_question() }
   } else if ui.is_pressed(:char('q')) {
-    if app.has_any_best() { app.is_confirming_quit = true } else { ui.quit() }
+    if app.has_any_best() { app.open_quit_question() } else { ui.quit() }
   }
 }
 
@@ -82,9 +82,7 @@ fn handle_keys(edit app: App) {
   handle_quit_keys(edit app)
   if app.is_confirming_quit { return }
 
-  if ui.is_pressed(:char('?')) {
-    app.rules_page = if app.rules_page is none { :chase } else { none }
-  }
+  if ui.is_pressed(:char('?')) { app.toggle_rules() }
 
   if app.rules_page is not none {
     handle_rules_keys(edit app)
@@ -92,13 +90,13 @@ fn handle_keys(edit app: App) {
   }
 
   match edit app.screen {
-    :title => handle_title_keys(edit app)
+    :list => handle_list_keys(edit app)
     :race => handle_race_keys(edit app)
     :replay(film) | :best_replay(film) => {
       handle_replay_keys(edit film)
       if ui.is_pressed(:char('a')) { app.ask_in_replay() }
       if ui.is_pressed(:escape) or ui.is_pressed(:char('p')) { app.close_replay() }
-      if ui.is_pressed(:enter) { app.take_over() }
+      if ui.is_pressed(:enter) { app.play_on() }
     }
   }
 }

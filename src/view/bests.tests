@@ -11,7 +11,7 @@ import ../view {
   type_keys, up,
 }
 
-test "the title page keeps each garden's quickest catch" {
+test "the list keeps each garden's quickest catch" {
   var app = App.new()
   app.bests[0] = bests_of(each(10, 12))
   expect type_keys(edit app, "\r{par_in_1}{escape}").contains("10  10 *")
@@ -192,7 +192,7 @@ test "whatever I've played since, the list replays the catch behind the lowest b
 
     for level, races in catches {
       quickest = races.sorted_by(race => (race.steps.size, race.is_helped)).first() else continue
-      var list = App { ..app, screen: :title, rules_page: none, selected: level }
+      var list = App { ..app, screen: :list, rules_page: none, selected: level }
       screen = type_keys(edit list, "")
       (_, some(line)) = screen.cut_text(levels.all[level].name) else panic("it isn't listed")
       numbers =

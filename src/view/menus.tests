@@ -3,7 +3,7 @@ import ../app { App }
 import ../pages { RulesPage }
 import ../view { down, escape, first_garden, left, right, screen_after, type_keys, up }
 
-test "the title page opens any garden, and Esc returns to it" {
+test "the list opens any garden, and Esc returns to it" {
   expect screen_after(App.new(), "").contains("> 1. The Kitchen Garden")
   expect screen_after(App.new(), "k\r").contains(each("8. The King's Labyrinth", "G L S"))
   expect screen_after(App.new(), "j\r{escape}").contains("> 2. The Rose Walk")

@@ -108,7 +108,7 @@ test "whatever is pressed, each step on record follows from the one before" (
   app.enter(level)
   for press in presses {
     expect type_keys(edit app, press.key).contains("q quit")
-    if app.screen is :title { continue }
+    if app.screen is :list { continue }
 
     var chase = levels.all[app.level].start()
     for step in app.race.steps {
