@@ -1,4 +1,6 @@
 // The state of the interface. This module knows nothing about the screen.
+part viewing
+
 import ./best { Best, Bests }
 import ./chase { Refusal, Trick }
 import ./grid { Direction }
@@ -8,11 +10,7 @@ import ./pages { RulesPage }
 import ./race { Race }
 import ./replay { Replay }
 
-pub type Screen =
-  | list
-  | race
-  | replay(Replay)
-  | best_replay(Replay)  // of the selected garden's lowest best
+pub type Screen = list | race | replay(Viewing)
 
 pub data App {
   screen: Screen = :list,
@@ -39,11 +37,6 @@ pub fn App.toggle_rules(edit self) {
 
 pub fn App.turn_rules_to(edit self, page: RulesPage) { @rules_page = page }
 pub fn App.close_rules(edit self) { @rules_page = none }
-
-// The garden of the race or the replay that's on the screen.
-pub fn App.shown_level(self) -> LevelIndex {
-  if @screen is :best_replay(_) { @selected } else { @level }
-}
 
 // Moves up or down the list of gardens, which wraps around.
 pub fn App.browse(edit self, by: Int) {
@@ -118,66 +111,6 @@ pub fn App.move_on(edit self) {
   }
 }
 
-pub fn App.watch_replay(edit self) {
-  claim @race == old @race and @level == old @level and @bests == old @bests
-  claim @race.steps.is_empty() or (@screen is :replay(film) and film.steps == @race.steps)
-
-  if Replay(@race.steps) is some(film) { @screen = :replay(film) }
-}
-
-pub fn App.watch_best(edit self) {
-  claim self == App { ..old self, screen: @screen }
-
-  // It has just the steps of that catch, and the last of them catches the tail.
-  claim if @bests[@selected].lowest() is some(lowest) {
-    @screen is :best_replay(film)
-      and film.steps == lowest.steps()
-      and film.at == 0
-      and film.steps.last() is some(last)
-      and last.after.chimera == last.after.tail
-  } else {
-    self == old self
-  }
-
-  best = @bests[@selected].lowest() else return
-  if Replay(best.steps()) is some(film) { @screen = :best_replay(film) }
-}
-
-pub fn App.close_replay(edit self) {
-  claim self == App { ..old self, screen: @screen }
-
-  @screen = if @screen is :best_replay(_) { :list } else { :race }
-}
-
-// Leaves the replay, to hold the vote that it was showing over again. From a best's replay, that's
-// in a copy of its race, which takes the place of any that was waiting.
-pub fn App.play_on(edit self) {
-  claim @level == if old @screen is :best_replay(_) { old @selected } else { old @level }
-  claim @bests == old @bests
-  claim if old @screen is :replay(film) and film.steps == (old @race).steps {
-    @race.now == film.steps[film.at].before.without_trick() and @race.steps == film.steps[..film.at]
-  }
-
-  // Playing on from a best neither shakes off its help nor adds any.
-  claim if old @screen is :best_replay(film)
-      and (old @bests)[old @selected].lowest() is some(lowest)
-      and film.steps == lowest.steps() {
-    @race.now == film.steps[film.at].before.without_trick()
-      and @race.steps == film.steps[..film.at]
-      and @race.is_helped == lowest.is_playing_on_helped()
-  }
-
-  if @screen is :best_replay(film) {
-    best = @bests[@selected].lowest() else panic("the replay has no best behind it")
-    @level = @selected
-    @race = best.play_on(film.at)
-  }
-
-  if @screen is :replay(film) { @race.rewind(film.at) }
-  @screen = :race
-  @refusal = none
-}
-
 // Forgets the last vote, as playing on from the replay's last step does.
 pub fn App.take_back(edit self) {
   claim self == App { ..old self, race: @race, refusal: @refusal }
@@ -216,30 +149,6 @@ pub fn App.ask(edit self) {
   @refusal = none
   @race.ask()
   if @race.advice is not none { @bests[@level].count_help() }
-}
-
-pub fn App.ask_in_replay(edit self) {
-  claim self == App { ..old self, screen: @screen, race: @race, bests: @bests }
-  claim @race.now == (old @race).now and @race.steps == (old @race).steps
-  claim @race.is_helped
-    == ((old @race).is_helped or (@screen is :replay(film) and film.better is not none))
-
-  // A race that waits behind a best's replay has nothing to do with it.
-  claim if old @screen is :best_replay(earlier) {
-    @race == old @race and @screen is :best_replay(film) and film.steps == earlier.steps
-  }
-
-  claim match @screen {
-    :replay(film) => @has_counted_help(@level, film.better is not none, old self)
-    :best_replay(film) => @has_counted_help(@selected, film.better is not none, old self)
-    :list | :race => @bests == old @bests
-  }
-
-  if edit @screen is :replay(film) | :best_replay(film) { film.ask() }
-  if @screen is :replay(film) | :best_replay(film) and film.better is not none {
-    if @screen is :replay(_) { @race.mark_helped() }
-    @bests[@shown_level()].count_help()
-  }
 }
 
 pub fn App.vote(edit self, direction: Direction) {

@@ -1,6 +1,6 @@
 // Lays out each screen on 80 columns by 24 rows.
 import extra/tui { Frame, Style }
-import ./app { App }
+import ./app { App, Viewing }
 import ./board
 import ./chase { Chase, Ending }
 import ./levels { LevelIndex }
@@ -214,9 +214,10 @@ fn draw_timeline(edit frame: Frame, film: Replay, row: Int) {
   frame.put(2 * film.at + 2, row, "]", bold(gold))
 }
 
-fn playback(app: App, film: Replay) -> Frame {
+fn playback(viewing: Viewing, dropped: LevelIndex?) -> Frame {
+  film = viewing.film
   step = film.step()
-  var frame = scene(app.shown_level(), film.day(), step.before)
+  var frame = scene(viewing.level, film.day(), step.before)
   panel.draw_ballot(edit frame, step)
 
   position = "Replay {film.at + 1} of {film.steps.size}."
@@ -238,8 +239,8 @@ fn playback(app: App, film: Replay) -> Frame {
   }
 
   draw_timeline(edit frame, film, report_row + 3)
-  if app.screen is :best_replay(_) and app.is_waiting(app.level) {
-    warning = "Enter drops the race\nwaiting in garden {app.level + 1}."
+  if dropped is some(level) {
+    warning = "Enter drops the race\nwaiting in garden {level + 1}."
     draw_lines(edit frame, panel.left, report_row + 3, warning, ink(palette.alarm))
   }
 
@@ -261,7 +262,7 @@ fn current_screen(app: App) -> Frame {
   match app.screen {
     :list => list(app)
     :race => if app.race.now.ending() is some(ending) { outcome(app, ending) } else { play(app) }
-    :replay(film) | :best_replay(film) => playback(app, film)
+    :replay(viewing) => playback(viewing, app.dropped_by_playing_on())
   }
 }
 

@@ -31,6 +31,10 @@ test "the timeline has every step, with a mark under just the wrong turns" {
   expect line_at(draw(app), 0, report_row + 4) == "   !   !"
 }
 
+fn draw_replay(app: App, film: Replay) -> Frame {
+  draw(App { ..app, screen: :replay(Viewing { film, level: app.level, source: :race }) })
+}
+
 fn blame(mishap: Mishap?) -> Text {
   match mishap {
     none => ""
@@ -68,7 +72,7 @@ test "the replay of any race shows each vote as the player saw it, and marks its
   var film = Replay(app.race.steps) else panic("no vote was held")
   var wrong_turns = 0
   for index, step in app.race.steps {
-    frame = draw(App { ..app, screen: :replay(film) })
+    frame = draw_replay(app, film)
     mishap = replay.mishap(step)
     expect scenery(frame) == seen[index]
     expect line_at(frame, 1, report_row) == "Replay {index + 1} of {seen.size}.{blame(mishap)}"
@@ -90,7 +94,7 @@ test "the replay of any race shows each vote as the player saw it, and marks its
 fn verdicts(app: App) -> List<Text> {
   var film = Replay(app.race.steps) else return []
   List.filled_by(film.steps.size, _ => {
-    line = line_at(draw(App { ..app, screen: :replay(film) }), 1, report_row)
+    line = line_at(draw_replay(app, film), 1, report_row)
     film.forward()
     Text((line.cut('.').1 else panic("a step has no number")).trim())
   })

@@ -92,8 +92,8 @@ fn handle_keys(edit app: App) {
   match edit app.screen {
     :list => handle_list_keys(edit app)
     :race => handle_race_keys(edit app)
-    :replay(film) | :best_replay(film) => {
-      handle_replay_keys(edit film)
+    :replay(viewing) => {
+      handle_replay_keys(edit viewing.film)
       if ui.is_pressed(:char('a')) { app.ask_in_replay() }
       if ui.is_pressed(:escape) or ui.is_pressed(:char('p')) { app.close_replay() }
       if ui.is_pressed(:enter) { app.play_on() }

@@ -86,8 +86,8 @@ pub fn list_after_slow_in_4() -> App { garden_after(4, "{slow_in_4} \r {escape} 
 pub fn replay_after(keys: Str) -> (Int, Bool) {
   var app = app_in(corridor)
   _ = type_keys(edit app, "llhlhlp{keys}")
-  :replay(film) = app.screen else panic("the replay isn't shown")
-  (film.at, film.is_playing)
+  :replay(viewing) = app.screen else panic("the replay isn't shown")
+  (viewing.film.at, viewing.film.is_playing)
 }
 
 // Asks before every vote, and casts the one that the screen names. Returns the keys of those votes.

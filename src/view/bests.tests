@@ -1,5 +1,5 @@
 // Which catches are kept as bests, and their replays from the list.
-import ../app { App }
+import ../app { App, Viewing }
 import ../best { Best }
 import ../helpers { bests_of }
 import ../levels { LevelIndex }
@@ -54,8 +54,8 @@ test "the hints win every garden at par, which counts as all caught but earns no
 fn garden_with_help_shown(app: App) -> LevelIndex? {
   match app.screen {
     :race if app.race.advice is not none => app.level
-    :replay(film) if film.better is not none => app.level
-    :best_replay(film) if film.better is not none => app.selected
+    :replay(Viewing { film, source: :race, .. }) if film.better is not none => app.level
+    :replay(Viewing { film, source: :best, .. }) if film.better is not none => app.selected
     else => none
   }
 }
@@ -90,7 +90,10 @@ test "only a catch changes a best, and the race waits behind the other screens" 
 
     if before.rules_page is not none or (before.screen is not :race and press != :enter) {
       var race = copy before.race
-      if app.screen is :replay(film) and film.better is not none { race.mark_helped() }
+      if app.screen is :replay(Viewing { film, source: :race, .. }) and film.better is not none {
+        race.mark_helped()
+      }
+
       expect app.race == race
     }
   }
@@ -199,7 +202,8 @@ test "whatever I've played since, the list replays the catch behind the lowest b
         line.lines()[0].words().filter_map(word => word.trim_prefix("(").trim_suffix(")").to_int())
 
       _ = type_keys(edit list, "p")
-      :best_replay(film) = list.screen else panic("the replay isn't shown")
+      :replay(Viewing { film, source: :best, .. }) =
+        list.screen else panic("the replay isn't shown")
       expect film.steps == quickest.steps and film.steps.size == numbers[1..].min()
       expect type_keys(edit list, right.repeat(film.steps.size - 1)).contains("onto the tail!")
     }

@@ -36,7 +36,7 @@ test "the replay plays by itself as far as the first wrong turn" {
   var app = app_in(corridor), session = session_with("llhlp"), shown = List<Int>()
   for _ in 0..5 {
     _ = render(edit session, edit app)
-    if app.screen is :replay(film) { shown.push(film.at) }
+    if app.screen is :replay(viewing) { shown.push(viewing.film.at) }
     session.advance(replay_pace)
   }
 

@@ -20,6 +20,17 @@ fn waiting_on(screen: Str) -> List<Int> {
   numbers
 }
 
+// The number of the garden whose race the screen says that Enter drops. That takes two lines.
+fn warned_of(screen: Str) -> Int? {
+  warning = try screen.cut_text(" Enter drops the race\n").1
+  number = try warning.lines()[0].cut_text(" waiting in garden ").1
+  (try number.strip_suffix(".")).to_int()
+}
+
+fn is_in_best_replay(app: App) -> Bool {
+  app.screen is :replay(viewing) and viewing.source == :best
+}
+
 test "a race waits behind the list and the rules, with its trick and its replay" {
   var app = garden_after(5, "l l r")
   before = type_keys(edit app, "")
@@ -79,9 +90,7 @@ test "leaving a race for the list and coming back changes nothing in it" (
 
     // Any key but Enter can be pressed at the list. Then the player finds the garden again.
     var list = type_keys(edit app, "{escape}{if stray == :enter { "" } else { stray.key }}")
-    if app.rules_page is not none or app.screen is :best_replay(_) {
-      list = type_keys(edit app, escape)
-    }
+    if app.rules_page is not none or is_in_best_replay(app) { list = type_keys(edit app, escape) }
 
     expect waiting_on(list) == [number]
     while not list.contains("> {number}.") { list = type_keys(edit app, down) }
@@ -102,13 +111,6 @@ test "playing on from a best drops the race that was waiting, and can wait in it
   expect app.race == garden_after(4, "l").race
   expect waiting_on(type_keys(edit app, escape)) == [4]
   expect type_keys(edit app, "\r") == resumed
-}
-
-// The number of the garden whose race the screen says that Enter drops. That takes two lines.
-fn warned_of(screen: Str) -> Int? {
-  warning = try screen.cut_text(" Enter drops the race\n").1
-  number = try warning.lines()[0].cut_text(" waiting in garden ").1
-  (try number.strip_suffix(".")).to_int()
 }
 
 test "a best's replay says which waiting race Enter drops, and a race's own replay doesn't" {
@@ -145,9 +147,9 @@ test "a race that waits is only ever dropped from a screen that names it" (
   for deed in deeds {
     screen = type_keys(edit app, deed.keys(app))
     waiting = waiting_on(screen_after(app, keys_to_line(app, 0))).first()
-    is_watching_best = app.screen is :best_replay(_) and app.rules_page is none
+    is_watching_best = is_in_best_replay(app) and app.rules_page is none
     expect warned_of(screen) == if is_watching_best { waiting } else { none }
-    if waiting is none or app.screen is :race | :replay(_) { continue }
+    if waiting is none or not (app.screen is :list or is_in_best_replay(app)) { continue }
 
     for press in Press.all {
       var pressed = copy app
