@@ -1,9 +1,11 @@
 // A chase from its start: every step that was taken, and how things stand now.
-part proofs/race
+part wrong_turn, proofs/race, proofs/wrong_turn
 
 import ./chase { Chase, Refusal, Trick }
 import ./grid { Direction }
-import ./search { Move, best_move, comes_of, is_best_move, is_quickest, quickest_catch }
+import ./search {
+  Move, best_move, can_catch, comes_of, is_best_move, is_quickest, leads_to, quickest_catch,
+}
 import ./vote { Ballot }
 
 pub data Step {
@@ -19,8 +21,6 @@ pub data Step {
 }
 
 pub fn Step.is_bump(self) -> Bool { @after.chimera == @before.chimera }
-
-fn Step.is_loss(self) -> Bool { @quickest_before is not none and @quickest_after is none }
 
 spec fn Step.is_faithful(self) -> Bool {
   @ballot.goat == @before.intention(:goat).direction
@@ -213,7 +213,7 @@ pub fn Race.ask(edit self) {
     none if @now.ending() == :caught => {}
     none => if @quickest() is some(fewest) {
       @hint(fewest)
-    } else if @steps.find_where(step => step.is_loss()) is some(index) {
+    } else if @steps.find_where(step => step.wrong_turn() == :lost) is some(index) {
       @advice = :redo(index)
       @is_helped = true
     }

@@ -1,78 +1,6 @@
-// Going back over a race, and picking out its wrong turns.
-part proofs/replay
-
-import ./chase { Chase }
-import ./race { Race, Step }
-import ./search { Move, best_move, can_catch, is_best_move, is_quickest, leads_to, one_quickest }
-
-// Why a step counts as a wrong turn: it put off the quickest catch by so many steps, or for good.
-pub type Mishap = delay(Int) | lost
-
-pub fn mishap(step: Step) -> Mishap? {
-  before = try step.quickest_before
-  after = step.quickest_after else return :lost
-  cost = 1 + after - before  // The step itself counts too.
-  if cost > 0 { :delay(cost) } else { none }
-}
-
-// Whether some catch that was open just before this step is out of reach just after it.
-pub spec fn puts_off_the_catch(step: Step) -> Bool {
-  any steps: Int {
-    can_catch(step.before.without_trick(), steps) and not can_catch(step.after, steps - 1)
-  }
-}
-
-// The votes that are blamed are the ones that mattered, and the reason that's given is true.
-pub proof fn blames_what_mattered(race: Race, index: Size) {
-  require index < race.steps.size
-
-  spec step = race.steps[index]
-  spec before = step.before.without_trick()
-  claim (mishap(step) is not none) == puts_off_the_catch(step)
-  claim (mishap(step) == :lost) == (not is_quickest(before, none) and is_quickest(step.after, none))
-  claim if mishap(step) is some(:delay(cost)) {
-    every steps: Size {
-      can_catch(before, steps) == can_catch(step.after, steps - 1 + cost)
-    }
-  }
-
-  prove if step.quickest_before is some(fewest) { can_catch(before, fewest) }
-  prove if step.quickest_after is some(fewest) { can_catch(step.after, fewest) }
-}
-
-pub spec fn cost_of(step: Step) -> Int {
-  if mishap(step) is some(:delay(cost)) { cost } else { 0 }
-}
-
-pub proof fn wrong_turns_account_for_a_win(race: Race, par: Size) {
-  require is_quickest(race.start(), par) and race.now.ending() == :caught
-
-  claim race.steps.sum(step => cost_of(step)) == race.steps.size - par
-  claim every step in race.steps { mishap(step) != :lost }
-  claim if race.steps.size == par {
-    every step in race.steps { mishap(step) is none }
-  }
-
-  story_so_far(race, par, race.steps.size)
-  ends_as_it_stands(race, par)
-}
-
-// Exactly one vote lost it, and that's its last wrong turn.
-pub proof fn one_vote_loses_a_race(race: Race, par: Size) {
-  require is_quickest(race.start(), par) and race.now.ending() == :sunset
-
-  claim any index in 0..race.steps.size { is_only_loss(race.steps, index) }
-
-  story_so_far(race, par, race.steps.size)
-  ends_as_it_stands(race, par)
-}
-
-pub spec fn is_only_loss(steps: [Step], index: Int) -> Bool {
-  0 <= index < steps.size
-    and mishap(steps[index]) == :lost
-    and (every earlier in 0..index { mishap(steps[earlier]) != :lost })
-    and every later in index + 1..steps.size { mishap(steps[later]) is none }
-}
+// Going back over a race, a step or a wrong turn at a time.
+import ./race { Step }
+import ./search { Move, best_move, is_best_move, is_quickest }
 
 // Whether the vote was held while the chase was on, and knows the quickest catch that was left.
 pub spec fn is_well_judged(step: Step) -> Bool {
@@ -106,7 +34,7 @@ pub fn Replay.new(steps: [Step]) -> Replay? {
   }
 
   first = try steps.first()
-  Replay { steps, is_playing: mishap(first) is none }
+  Replay { steps, is_playing: not first.is_wrong_turn() }
 }
 
 pub fn Replay.step(self) -> Step { @steps[@at] }
@@ -114,8 +42,9 @@ pub fn Replay.step(self) -> Step { @steps[@at] }
 // The steps of daylight that the race began with.
 pub fn Replay.day(self) -> Size { @steps[0].before.daylight }
 
+// This doesn't call `Step.is_wrong_turn`, so that the claims check it.
 pub spec fn Replay.is_wrong_turn(self, index: Int) -> Bool {
-  @steps.get(index) is some(step) and mishap(step) is not none
+  @steps.get(index) is some(step) and step.wrong_turn() is not none
 }
 
 pub fn Replay.wrong_turns(self) -> List<Size> {
@@ -129,7 +58,7 @@ pub fn Replay.wrong_turns(self) -> List<Size> {
   for index, step in @steps {
     invariant every earlier in found { earlier < index and @is_wrong_turn(earlier) }
 
-    if mishap(step) is not none { found.push(index) }
+    if step.is_wrong_turn() { found.push(index) }
   }
 
   found
@@ -171,7 +100,7 @@ pub fn Replay.tick(edit self) {
   claim @is_playing == (@at < @steps.size - 1 and not @is_wrong_turn(@at))
 
   @forward()
-  @is_playing = not @is_at_end() and mishap(@step()) is none
+  @is_playing = not @is_at_end() and not @step().is_wrong_turn()
 }
 
 // At the end, this plays it again from the start.
@@ -184,7 +113,7 @@ pub fn Replay.toggle_playing(edit self) {
 
   if @is_at_end() and not @is_playing {
     @pause_at(0)
-    @is_playing = mishap(@step()) is none
+    @is_playing = not @step().is_wrong_turn()
   } else {
     @is_playing = not @is_playing
   }
@@ -199,7 +128,7 @@ pub fn Replay.ask(edit self) {
   }
 
   step = @step()
-  if mishap(step) is not none and step.quickest_before is some(fewest) {
+  if step.is_wrong_turn() and step.quickest_before is some(fewest) {
     @is_playing = false
     if @better is none { @better = best_move(step.before, fewest) }
   }

@@ -1,32 +1,7 @@
-import ./grid { Direction }
 import ./helpers { race_after }
+import ./race { Race }
 
 fn replay_of(race: Race) -> Replay { Replay(race.steps) else panic("no vote was held") }
-
-fn mishap_in(drawing: Str, lion: Direction) -> Mishap? {
-  mishap(race_after(drawing, 20, [lion]).steps[0])
-}
-
-test mishap_in {
-  "d^w.T", :north => :delay(1)  // a bump
-  "d^w.T", :west  => :delay(2)
-  "d^w.T", :east  => none
-}
-
-test "an outvoted lion or a step away from the tail isn't blamed if it costs nothing" {
-  expect mishap_in(">..T", :north) is none
-
-  // Both neighbors want to go west first, and the tail is still caught after that.
-  detour = race_after("dw>.T", 20, [:west]).steps[0]
-  expect mishap(detour) is none and detour.quickest_after is not none
-}
-
-test "the catch isn't a wrong turn, whoever voted for it" { expect mishap_in(">T", :west) is none }
-
-test "a delay past sunset loses the race, and nothing after that is blamed" {
-  steps = race_after("d...>...wT", 7, [Direction.west; 3]).steps
-  expect steps.map(step => mishap(step)) == [:delay(2), :lost, none]
-}
 
 // The second and fourth steps are wrong turns.
 fn stroll() -> Replay {

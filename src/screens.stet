@@ -186,7 +186,7 @@ fn outcome(app: App, ending: Ending) -> Frame {
   }
 
   draw_advice(edit frame, app)
-  wrong_turns = app.race.steps.count(step => replay.mishap(step) is not none)
+  wrong_turns = app.race.steps.count(step => step.is_wrong_turn())
   offer = "Press p for the replay, with {wrong_turns.with_noun("wrong turn", "wrong turns")}."
   frame.put(1, report_row + 3, offer, ink(palette.cream))
 
@@ -203,7 +203,7 @@ fn outcome(app: App, ending: Ending) -> Frame {
 // Every step of the race in a row, with a mark under each wrong turn.
 fn draw_timeline(edit frame: Frame, film: Replay, row: Int) {
   for index, step in film.steps {
-    is_wrong = replay.mishap(step) is not none
+    is_wrong = step.is_wrong_turn()
     style = ink(if is_wrong { palette.alarm } else { palette.cream })
     column = 1 + 2 * index
     frame.put(column, row, words.arrow(step.after.heading), style)
@@ -221,8 +221,13 @@ fn playback(viewing: Viewing, dropped: LevelIndex?) -> Frame {
   panel.draw_ballot(edit frame, step)
 
   position = "Replay {film.at + 1} of {film.steps.size}."
-  if replay.mishap(step) is some(mishap) {
-    frame.put(1, report_row, "{position} Wrong turn: {words.regret(mishap)}.", bold(palette.alarm))
+  if step.wrong_turn() is some(turn) {
+    frame.put(
+      1,
+      report_row,
+      "{position} Wrong turn: {words.wrong_turn(turn)}.",
+      bold(palette.alarm),
+    )
   } else {
     frame.put(1, report_row, position, bold(palette.cream))
   }

@@ -3,8 +3,7 @@ import ./helpers {
   SmallGarden, app_with, arrow, bests_of, chase_in, fewest_steps, line_at, style_at, text_at,
   try_trick,
 }
-import ./race { Step }
-import ./replay { Mishap }
+import ./race { Step, WrongTurn }
 import ./search { Move }
 
 // The tail is cornered five steps to the east, so a step to the west is a wrong turn.
@@ -35,8 +34,8 @@ fn draw_replay(app: App, film: Replay) -> Frame {
   draw(App { ..app, screen: :replay(Viewing { film, level: app.level, source: :race }) })
 }
 
-fn blame(mishap: Mishap?) -> Text {
-  match mishap {
+fn blame(wrong_turn: WrongTurn?) -> Text {
+  match wrong_turn {
     none => ""
     some(:delay(1)) => " Wrong turn: it cost 1 step."
     some(:delay(steps)) => " Wrong turn: it cost {steps} steps."
@@ -73,17 +72,17 @@ test "the replay of any race shows each vote as the player saw it, and marks its
   var wrong_turns = 0
   for index, step in app.race.steps {
     frame = draw_replay(app, film)
-    mishap = replay.mishap(step)
+    wrong_turn = step.wrong_turn()
     expect scenery(frame) == seen[index]
-    expect line_at(frame, 1, report_row) == "Replay {index + 1} of {seen.size}.{blame(mishap)}"
+    expect line_at(frame, 1, report_row) == "Replay {index + 1} of {seen.size}.{blame(wrong_turn)}"
     expect line_at(frame, 1, report_row + 1) == words.report(step)
     if reports.get(index) is some(report) { expect report.trim_end() == words.report(step) }
 
     (column, row) = (1 + 2 * index, report_row + 3)
     expect text_at(frame, column - 1, row, 3) == "[{arrow(step.after.heading)}]"
-    expect text_at(frame, column, row + 1, 1) == if mishap is none { " " } else { "!" }
-    expect (style_at(frame, column, row).color == palette.alarm) == (mishap is not none)
-    if mishap is not none { wrong_turns += 1 }
+    expect text_at(frame, column, row + 1, 1) == if wrong_turn is none { " " } else { "!" }
+    expect (style_at(frame, column, row).color == palette.alarm) == (wrong_turn is not none)
+    if wrong_turn is not none { wrong_turns += 1 }
     film.forward()
   }
 

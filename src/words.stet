@@ -1,8 +1,7 @@
 // How the game puts directions, heads and votes into words.
 import ./chase { Chase, Refusal }
 import ./grid { Direction }
-import ./race { Advice, Step }
-import ./replay { Mishap }
+import ./race { Advice, Step, WrongTurn }
 import ./search { Move }
 import ./vote { Head }
 
@@ -56,8 +55,8 @@ pub fn report(step: Step) -> Text {
   if step.is_bump() { "{verdict}: {way}, bump! Three sore noses." } else { "{verdict}: {way}" }
 }
 
-pub fn regret(mishap: Mishap) -> Text {
-  match mishap {
+pub fn wrong_turn(turn: WrongTurn) -> Text {
+  match turn {
     :delay(steps) => "it cost {steps.with_noun("step", "steps")}"
     :lost => "it lost the race"
   }

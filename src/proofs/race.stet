@@ -3,7 +3,7 @@ part of race
 
 proof fn some_vote_lost_it(race: Race) {
   claim if is_quickest(race.now.without_trick(), none) {
-    is_quickest(race.start(), none) or any step in race.steps { step.is_loss() }
+    is_quickest(race.start(), none) or any step in race.steps { step.wrong_turn() == :lost }
   }
 
   if race.steps.size > 0 and is_quickest(race.now.without_trick(), none) {
@@ -13,7 +13,7 @@ proof fn some_vote_lost_it(race: Race) {
 
 proof fn was_lost_by(race: Race, index: Size) {
   require index < race.steps.size and is_quickest(race.steps[index].after, none)
-  claim is_quickest(race.start(), none) or any step in race.steps { step.is_loss() }
+  claim is_quickest(race.start(), none) or any step in race.steps { step.wrong_turn() == :lost }
   decreases index
 
   spec last = race.steps[index]

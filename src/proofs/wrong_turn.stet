@@ -1,5 +1,5 @@
 // Why the wrong turns account for how a race came out.
-part of replay
+part of race
 
 // The quickest catch that's left after the first `count` steps.
 spec fn quickest_at(race: Race, par: Size, count: Int) -> Size? {
@@ -29,10 +29,10 @@ proof fn story_so_far(race: Race, par: Size, count: Size) {
   spec steps = race.steps[..count]
   claim if quickest_at(race, par, count) is some(left) {
     steps.sum(step => cost_of(step)) == count + left - par
-      and (every index in 0..count { mishap(race.steps[index]) != :lost })
+      and (every index in 0..count { race.steps[index].wrong_turn() != :lost })
       and count + left >= par
       and if count + left == par {
-        every index in 0..count { mishap(race.steps[index]) is none }
+        every index in 0..count { race.steps[index].wrong_turn() is none }
       }
   }
 
@@ -46,7 +46,7 @@ proof fn story_so_far(race: Race, par: Size, count: Size) {
     spec step = race.steps[count - 1]
     story_so_far(race, par, count - 1)
     no_vote_gains(race, count - 1)
-    one_quickest(
+    search.one_quickest(
       step.before.without_trick(),
       step.quickest_before,
       quickest_at(race, par, count - 1),
