@@ -26,6 +26,7 @@ pub data App {
 pub fn App.new() -> App { App { level: 0, race: Race(levels.starts[0]) } }
 
 pub fn App.has_any_best(self) -> Bool { @bests.any(bests => bests.has_catch()) }
+pub fn App.is_all_caught(self) -> Bool { @bests.all(bests => bests.has_catch()) }
 
 pub fn App.open_quit_question(edit self) { @is_confirming_quit = true }
 pub fn App.close_quit_question(edit self) { @is_confirming_quit = false }

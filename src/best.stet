@@ -59,6 +59,8 @@ pub fn Bests.new() -> Bests { Bests {} }
 
 pub fn Bests.has_catch(self) -> Bool { @unhelped is not none or @helped is not none }
 
+pub fn Bests.has_star(self, par: Size) -> Bool { @unhelped?.score() == par }
+
 // The quicker of the two, or the unhelped one if they tie.
 pub fn Bests.lowest(self) -> Best? {
   claim result == @unhelped or result == @helped

@@ -1,6 +1,7 @@
 // Lays out each screen on 80 columns by 24 rows.
 import extra/tui { Frame, Style }
 import ./app { App, Viewing }
+import ./best { Bests }
 import ./board
 import ./chase { Chase, Ending }
 import ./levels { LevelIndex }
@@ -16,8 +17,23 @@ pub const columns = 80
 pub const rows = 24
 
 const gold = palette.of_head(:lion)
+
+// The list, which has a line for each garden.
+const list_left = 31
+const list_top = 8
+const legend_row = list_top + levels.count
+const all_caught_row = legend_row + 1
+
+// The rows under the garden.
 const report_row = board.top + board.rows
 const advice_row = report_row + 2
+const offer_row = report_row + 3
+
+// In a replay, the heading comes first.
+const replay_heading_row = report_row
+const replay_report_row = report_row + 1
+const timeline_row = report_row + 3
+const marks_row = timeline_row + 1
 
 pub fn blank(size: (Int, Int)) -> Frame {
   var frame = Frame.new(size)
@@ -43,42 +59,46 @@ fn draw_lines(edit frame: Frame, column: Int, top: Int, text: Str, style: Style)
 }
 
 // The list leaves out a helped best unless it's quicker than the unhelped one, or there's no other.
-fn listed_helped_best(app: App, level: LevelIndex) -> Size? {
-  lowest = try app.bests[level].lowest()
+fn listed_helped_best(bests: Bests) -> Size? {
+  lowest = try bests.lowest()
   if lowest.is_catch_helped() { lowest.score() } else { none }
 }
 
-fn draw_garden_list(edit frame: Frame, app: App, left: Int, top: Int) {
-  frame.put(left + 28, top, "par  best", ink(palette.faint))
-  for index, level in levels.all {
-    var best: Text = match app.bests[index].unhelped?.score() {
-      some(steps) => if steps == level.par { "{steps} *" } else { "{steps}" }
-      none => "-"
-    }
+// Such as "10 *", "12 (10)" or "-".
+fn listed_scores(bests: Bests, par: Size) -> Text {
+  var scores: Text = if bests.unhelped is some(best) { "{best.score()}" } else { "-" }
+  if bests.has_star(par) { scores.add(" *") }
+  if listed_helped_best(bests) is some(steps) { scores.add(" ({steps})") }
+  scores
+}
 
-    if listed_helped_best(app, index) is some(steps) {
-      best.add(" ({steps})")
-      frame.put(left + 33, top + levels.count + 1, "( ) with help", ink(palette.faint))
-    }
+fn garden_line(app: App, index: LevelIndex) -> Text {
+  level = levels.all[index]
+  scores = listed_scores(app.bests[index], level.par)
+  status: Text = if app.is_waiting(index) { "{scores.pad_end(4)} waiting" } else { scores }
+  "{index + 1}. {level.name.pad_end(23)} {level.par}  {status}"
+}
 
+fn draw_garden_list(edit frame: Frame, app: App) {
+  frame.put(list_left + 28, list_top - 1, "par  best", ink(palette.faint))
+  for index in 0..levels.count {
     (pointer, style) = if index == app.selected {
       (">", bold(gold))
     } else {
       (" ", ink(palette.cream))
     }
 
-    status: Text = if app.is_waiting(index) { "{best.pad_end(4)} waiting" } else { best }
-    line = "{pointer} {index + 1}. {level.name.pad_end(23)} {level.par}  {status}"
-    frame.put(left, top + 1 + index, line, style)
+    frame.put(list_left, list_top + index, "{pointer} {garden_line(app, index)}", style)
+  }
+}
+
+fn draw_list_notes(edit frame: Frame, app: App) {
+  if app.bests.any(bests => listed_helped_best(bests) is not none) {
+    frame.put(list_left + 33, legend_row, "( ) with help", ink(palette.faint))
   }
 
-  if app.bests.all(bests => bests.has_catch()) {
-    frame.put(
-      left + 5,
-      top + levels.count + 2,
-      "All caught! The tail now wants a vote.",
-      bold(gold),
-    )
+  if app.is_all_caught() {
+    frame.put(list_left + 5, all_caught_row, "All caught! The tail now wants a vote.", bold(gold))
   }
 }
 
@@ -94,7 +114,8 @@ fn list(app: App) -> Frame {
   draw_lines(edit frame, 3, 10, pages.body.join("\n"), ink(gold))
   frame.put(29, 16, `/\/\§`, bold(gold))
   draw_lines(edit frame, 3, 17, pages.story, ink(palette.faint))
-  draw_garden_list(edit frame, app, 31, 7)
+  draw_garden_list(edit frame, app)
+  draw_list_notes(edit frame, app)
   draw_keys(edit frame, [
     ("↑↓", "choose a garden"),
     ("Enter", "play"),
@@ -188,7 +209,7 @@ fn outcome(app: App, ending: Ending) -> Frame {
   draw_advice(edit frame, app)
   wrong_turns = app.race.steps.count(step => step.is_wrong_turn())
   offer = "Press p for the replay, with {wrong_turns.with_noun("wrong turn", "wrong turns")}."
-  frame.put(1, report_row + 3, offer, ink(palette.cream))
+  frame.put(1, offer_row, offer, ink(palette.cream))
 
   var keys: List<(Str, Str)> = match ending {
     :caught => [("Enter", "go on")]
@@ -200,41 +221,20 @@ fn outcome(app: App, ending: Ending) -> Frame {
   frame
 }
 
-// Every step of the race in a row, with a mark under each wrong turn.
-fn draw_timeline(edit frame: Frame, film: Replay, row: Int) {
-  for index, step in film.steps {
-    is_wrong = step.is_wrong_turn()
-    style = ink(if is_wrong { palette.alarm } else { palette.cream })
-    column = 1 + 2 * index
-    frame.put(column, row, words.arrow(step.after.heading), style)
-    if is_wrong { frame.put(column, row + 1, "!", style) }
+fn draw_replay_heading(edit frame: Frame, film: Replay) {
+  position = "Replay {film.at + 1} of {film.steps.size}."
+  if film.step().wrong_turn() is some(turn) {
+    heading = "{position} Wrong turn: {words.wrong_turn(turn)}."
+    frame.put(1, replay_heading_row, heading, bold(palette.alarm))
+  } else {
+    frame.put(1, replay_heading_row, position, bold(palette.cream))
   }
-
-  frame.put(2 * film.at, row, "[", bold(gold))
-  frame.put(2 * film.at + 2, row, "]", bold(gold))
 }
 
-fn playback(viewing: Viewing, dropped: LevelIndex?) -> Frame {
-  film = viewing.film
-  step = film.step()
-  var frame = scene(viewing.level, film.day(), step.before)
-  panel.draw_ballot(edit frame, step)
-
-  position = "Replay {film.at + 1} of {film.steps.size}."
-  if step.wrong_turn() is some(turn) {
-    frame.put(
-      1,
-      report_row,
-      "{position} Wrong turn: {words.wrong_turn(turn)}.",
-      bold(palette.alarm),
-    )
-  } else {
-    frame.put(1, report_row, position, bold(palette.cream))
-  }
-
-  frame.put(1, report_row + 1, words.report(step), ink(palette.cream))
+// The trick that was really used, and then any better move.
+fn draw_trick_and_better(edit frame: Frame, film: Replay) {
   var column = 1
-  if words.trick(step.before) is some(trick) {
+  if words.trick(film.step().before) is some(trick) {
     frame.put(column, advice_row, trick, ink(gold))
     column += trick.char_count() + 2
   }
@@ -242,12 +242,37 @@ fn playback(viewing: Viewing, dropped: LevelIndex?) -> Frame {
   if film.better is some(move) {
     frame.put(column, advice_row, "Better: {words.instruction(move)}.", bold(palette.cream))
   }
+}
 
-  draw_timeline(edit frame, film, report_row + 3)
-  if dropped is some(level) {
-    warning = "Enter drops the race\nwaiting in garden {level + 1}."
-    draw_lines(edit frame, panel.left, report_row + 3, warning, ink(palette.alarm))
+// Every step of the race in a row, with a mark under each wrong turn.
+fn draw_timeline(edit frame: Frame, film: Replay) {
+  for index, step in film.steps {
+    style = ink(if step.is_wrong_turn() { palette.alarm } else { palette.cream })
+    column = 1 + 2 * index
+    frame.put(column, timeline_row, words.arrow(step.after.heading), style)
+    if step.is_wrong_turn() { frame.put(column, marks_row, "!", style) }
   }
+
+  frame.put(2 * film.at, timeline_row, "[", bold(gold))
+  frame.put(2 * film.at + 2, timeline_row, "]", bold(gold))
+}
+
+// It takes two lines, to the right of the timeline.
+fn draw_drop_warning(edit frame: Frame, level: LevelIndex) {
+  warning = "Enter drops the race\nwaiting in garden {level + 1}."
+  draw_lines(edit frame, panel.left, timeline_row, warning, ink(palette.alarm))
+}
+
+fn playback(viewing: Viewing, dropped: LevelIndex?) -> Frame {
+  film = viewing.film
+  step = film.step()
+  var frame = scene(viewing.level, film.day(), step.before)
+  panel.draw_ballot(edit frame, step)
+  draw_replay_heading(edit frame, film)
+  frame.put(1, replay_report_row, words.report(step), ink(palette.cream))
+  draw_trick_and_better(edit frame, film)
+  draw_timeline(edit frame, film)
+  if dropped is some(level) { draw_drop_warning(edit frame, level) }
 
   draw_keys(edit frame, [
     ("Space", if film.is_playing { "stop" } else { "play" }),
