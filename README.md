@@ -1,23 +1,44 @@
 # Outvoted by Your Heads
-A terminal game. You are the lion's head of a chimera that's chasing its own runaway tail through a
-palace garden, and all three heads vote on every step.
+This is a puzzle game for the terminal. You are the lion's head of a chimera that's chasing its own
+runaway tail through a palace garden, and all three heads vote on every step. To catch the tail
+before sunset in each of eight gardens, you have to get the other two heads to vote your way.
 
-The goat votes for flowers and the serpent for warm stones, and you see their votes before you cast
-yours. Side with one of them, or first change their minds with a block or a roar. Catch the tail
-before sunset in each of eight gardens, and watch the replay to see who outvoted whom. It marks
-your wrong turns: the votes that put off the quickest catch, or lost the race.
-
-## Playing
-It needs a UTF-8 terminal of at least 80 columns by 24 rows.
+## Building it
+You need Stet, and a UTF-8 terminal of at least 80 columns by 24 rows. In this folder, these two
+commands build the game and start it:
 
     stet build
     tmp/main
 
+## How to play
+Two matching votes decide a step. A three-way split keeps the body going straight, even if it then
+bumps into a hedge and wastes the step.
+
+Goat votes for flowers and Serpent for warm stones, and you see their votes before you cast yours.
+Each looks along the four straight lines from the chimera, as far as a hedge or a peacock. A rose
+beats a daisy and a hot stone beats a warm one, at any distance. Between equals, the nearer wins.
+
+You can side with one of them, or first change their minds with one of two tricks. Each garden sets
+how many you have, and you only pay for one when you vote.
+
+- A **block** covers a head's view for one vote, in the whole direction of what it wants most.
+- A **roar** removes the nearest peacock, flower or stone in a straight line, for good. It carries
+  any distance, but not through a hedge.
+
+The tail tries to hop away after every second vote, and you catch it by stepping on it. A garden's
+**par** is the fewest steps that can do that. The sun sets four votes after par, and a catch on the
+last vote counts. The replay shows who outvoted whom, and marks your **wrong turns**, which are the
+votes that put off the quickest catch or lost the race.
+
+The game starts at the list of gardens, which are all open. There ↑ and ↓ choose one, Enter plays
+it, and `p` replays your best catch. On any screen, `?` shows the rules, where ← and → turn the page,
+and `q` quits.
+
 | Key | In a garden | In the replay |
 |-|-|-|
 | Arrows, or `h` `j` `k` `l` | Vote | ← → step, and ↑ ↓ jump between wrong turns |
-| `g`, `s` | Block the goat's or the serpent's view. Again to cancel | |
-| `r` | Aim a roar. Again for the next target, and then to cancel | |
+| `g`, `s` | Block Goat's or Serpent's view. Press it again to cancel | |
+| `r` | Aim a roar. Press it again for the next target, and then to cancel | |
 | `a` | Ask for a hint | On a wrong turn, show a better vote |
 | `u` | Take back the last vote, even after sunset or a catch | |
 | `p` | Watch the replay | Go back |
@@ -26,38 +47,61 @@ It needs a UTF-8 terminal of at least 80 columns by 24 rows.
 | `n` | Start the garden again | |
 | Esc | Show the list of gardens | Go back |
 
-`?` shows the rules, where ← → turn the page, and `q` quits.
+## A first catch
+Start `tmp/main`, and press Enter to open "1. The Kitchen Garden". The chimera is the `G L S` on the
+left, and its tail is the `~~~~§` at the bottom. Beside the garden, "Goat ↓" wants a daisy and
+"Serpent →" wants a warm stone, so your vote decides between them. Now press these keys in turn.
 
-Bests aren't saved, so once you have one, with help or without, `q` asks first: "Quit and lose your
-bests?" `y` quits, and `n` or Esc stays and changes nothing. Until you answer, other keys do nothing
-and a replay waits. In a terminal that's too small, `q` quits at once, and Ctrl-C always does.
+| Press | The screen then says |
+|-|-|
+| ↓ | Lion and Goat outvoted Serpent: ↓ |
+| ↓ → → | All three agreed: → |
+| ↓ ↓ | Lion and Serpent outvoted Goat: ↓ |
+| → → → | All three agreed: → |
+| ↑ | Caught it! All three heads take the credit. |
 
-A hint names a trick and a vote that begin the quickest catch, and the step of that catch. It gets
-the trick ready, but you may still choose otherwise. If no catch is left, `a` names the vote that
-lost the race, and `a` again goes back to just before it.
+The next line says "That took 10 steps, and par is 10." Press Esc, and the list shows your best as
+"10 *", with a star for making par. To leave, press `q` and then `y`.
 
-Once `a` has shown you anything, the race is helped until you start afresh. `u` isn't help. The list
-shows your quickest helped catch in brackets, as in "16 (14)", if it beats your unhelped best or is
-the only one. Only an unhelped par earns the star.
+## The fine points
+**Hints.** A hint names a trick and a vote that begin the quickest catch, and the step of that catch.
+It gets the trick ready, but you may still choose otherwise. If no catch is left, `a` names the vote
+that lost the race, and `a` again goes back to just before it.
 
-In the list, `p` replays your quickest catch in that garden, so for "16 (14)" it's the one of 14
-steps. Esc or `p` returns to the list, and Enter plays on from just before the vote that's shown.
-The list's replay stays whole until you set a new best there, or quit.
+**Bests.** Each garden keeps your quickest catch without help, and your quickest with it. The list
+shows the helped one in brackets, as in "16 (14)", if it's quicker or is the only one. Only an
+unhelped par earns the star.
 
-Playing on from a best is helped exactly if that catch was, or if `a` has shown anything in that
-garden since that catch, in any race or replay. Help in other gardens doesn't count, the best is
-listed as before, and a fresh start is still unhelped. A race that waits is the exception: `a` in a
-best's replay isn't help for it, even in the same garden.
+In the list, `p` replays the quicker of the two, so for "16 (14)" it's the one of 14 steps. Esc or
+`p` returns to that garden's line, and Enter plays on from just before the vote that's shown. That
+replay stays whole until you set a new best there, or quit.
 
-A race that you leave with a vote cast and no catch is marked "waiting" in the list, and Enter on
-its garden returns to it. It waits until you start another garden, play on from a best or quit.
-Meanwhile every best's replay warns of it, as in "Enter drops the race waiting in garden 5." Enter
-does that even if the best is in the same garden.
+**Help.** Once `a` has shown you anything in a race or its replay, that race is helped until you
+start afresh, as `n` and Enter after sunset do. `u` isn't help. Help that comes after a catch doesn't
+change how that catch is shown or listed, but the race's next catch is helped.
 
-Alt and a letter can't be told from Esc and that letter, so the game reads them as those two keys.
-In a garden that shows the list, where your race waits. But the letter still counts: Alt-q quits or
-asks to, Alt-p replays that garden's best, and in a race's replay, on the rules page or at the
-question on `q`, Alt-n starts the garden again. There Alt-a and Alt-u reach the garden too.
+Playing on from a best isn't starting afresh, even at its first step. It's helped exactly if that
+catch was, or if `a` has shown anything in that garden since, in any race or replay. A later catch
+that only equals the best doesn't clear that help.
+
+**The race that waits.** A race that you leave with a vote on record and no catch is marked "waiting"
+in the list, even after sunset, and Enter on its garden returns to it. Any other race starts afresh,
+even if it had a trick ready or a hint shown.
+
+It waits until you start another garden, play on from a best or quit. Meanwhile every best's replay
+warns of it, as in "Enter drops the race waiting in garden 5." Enter does that even if the best is in
+the same garden. Even there, `a` in a best's replay isn't help for the race that waits.
+
+**Quitting.** Bests aren't saved, so once you have one, with help or without, `q` asks first: "Quit
+and lose your bests?" `y` quits, and `n` or Esc stays. Until you answer, other keys do nothing and a
+replay waits. In a terminal that's too small, the game waits and `q` quits at once. Ctrl-C always
+quits at once.
+
+**Alt.** Alt and a letter can't be told from Esc and that letter, so the game reads them as those two
+keys. In a garden that shows the list, where your race waits. But the letter still counts, so Alt-q
+quits or asks to, and Alt-p replays that garden's best. Where Esc leads back to a garden, as it can
+from a replay, the rules or the question on `q`, Alt-n starts that garden again. Alt-a and Alt-u
+reach it too.
 
 ## What's proved
 The proofs are about the game's state. The keys and all that's drawn are only tested. The rules of
@@ -126,27 +170,29 @@ Only that last rule says that nothing panics or hangs. The others hold whenever 
 - Every garden can be won, its par is the quickest win, and all but the first need a trick. The
   tests search every way to play. So the proofs count a win's costs from the quickest win, and only
   the tests say that this is par.
-- Reading a garden from its drawing, which of the other reasons a refused trick is given, and that a
-  refusal is cleared before it can go stale.
-- That each key does the action that's proved and nothing more, even when several arrive together,
-  and that the game waits in a small terminal.
-- That `q` asks just when there's a best, on every screen, and that staying changes nothing.
-- That a best's replay warns of a waiting race just when there is one, and covers nothing to do so.
-- Which garden the list points at, and the replay's timer and its stepping.
-- That the race stands still behind the other screens, and looks the same on coming back to it. The
+- A garden is read correctly from its drawing.
+- A trick that's refused for any other reason is given the right one, and a refusal is cleared before
+  it can go stale.
+- Each key does the action that's proved and nothing more, even when several arrive together, and the
+  game waits in a small terminal.
+- `q` asks just when there's a best, on every screen, and staying changes nothing.
+- A best's replay warns of a waiting race just when there is one, and covers nothing to do so.
+- The list points at the right garden, and the replay keeps time and steps as it should.
+- The race stands still behind the other screens, and looks the same when you come back to it. The
   proofs of playing on assume that the replay still shows the race or best that it was opened on.
-- That the first vote, hint and better vote in garden 7, which has the most to search, each take
-  under half a second, and so do a better vote and playing on from its best's replay.
-- That the list's replay is as long as the lowest number that's drawn on the garden's line, and looks
-  and plays as it did from the catch screen.
-- All the drawing and wording. In random games, the arrows shown are the votes that are cast, every
-  forecast comes true, and the replay shows each vote as the player saw it, and marks and counts the
-  wrong turns. The replay's account of who won is tried on all 64 ballots, and the shapes on all
-  eight gardens. No two things look alike, even under the tail, and nothing is drawn in the color of
-  its background. Gazes, labels and scores have examples. Beyond that, most colors and decorations
-  have no test.
+- The first vote, hint and better vote in garden 7, which has the most to search, each take under
+  half a second, and so do a better vote and playing on from its best's replay.
+- The list's replay is as long as the lowest number that's drawn on the garden's line, and looks and
+  plays as it did from the catch screen.
+- All the drawing and wording is only tested, including the first catch above. In random games, the
+  arrows shown are the votes that are cast, every forecast comes true, and the replay shows each vote
+  as the player saw it, and marks and counts the wrong turns. The replay's account of who won is
+  tried on all 64 ballots, and the shapes on all eight gardens. No two things look alike, even under
+  the tail, and nothing is drawn in the color of its background. Gazes, labels and scores have
+  examples. Beyond that, most colors and decorations have no test.
 
 ## What's checked at run time
-Indexes and arithmetic that the compiler can't prove safe, that the step to show or go back to is
-on record, that a hint's search found a move, and that a best is there to play on from. The gardens'
-drawings are checked earlier: a stray mark, or anything but one chimera and one tail, fails the build.
+As it runs, the game checks any index or arithmetic that the compiler can't prove safe. It also checks
+that the step to show or go back to is on record, that a hint's search found a move, and that a best
+is there to play on from. The gardens' drawings are checked earlier: a stray mark, or anything but one
+chimera and one tail, fails the build.

@@ -3,10 +3,28 @@ import ../app { App }
 import ../grid { Direction }
 import ../levels { LevelIndex }
 import ../view {
-  Press, TrickPress, app_in, crossing, down, first_garden, left, par_in_1, par_in_2, par_in_3,
-  par_in_4, par_in_5, par_in_6, par_in_7, par_in_8, right, screen_after, sunset_in_1, type_keys, up,
+  Press, TrickPress, app_in, crossing, down, escape, first_garden, has_quit_after, left, par_in_1,
+  par_in_2, par_in_3, par_in_4, par_in_5, par_in_6, par_in_7, par_in_8, right, screen_after,
+  sunset_in_1, type_keys, up,
 }
 import ../words
+
+test "README.md's first catch runs as shown" {
+  var app = App.new()
+  opened = type_keys(edit app, "\r")
+  for text in ["1. The Kitchen Garden", "Goat ↓", "a daisy", "Serpent →", "a warm stone"] {
+    expect opened.contains(text)
+  }
+
+  expect type_keys(edit app, down).contains("Lion and Goat outvoted Serpent: ↓")
+  expect type_keys(edit app, down + right + right).contains("All three agreed: →")
+  expect type_keys(edit app, down + down).contains("Lion and Serpent outvoted Goat: ↓")
+  expect type_keys(edit app, right + right + right).contains("All three agreed: →")
+  expect type_keys(edit app, up)
+    .contains("Caught it! All three heads take the credit.\n That took 10 steps, and par is 10.")
+  expect type_keys(edit app, escape).contains("10  10 *\n")
+  expect has_quit_after(app, "qy")
+}
 
 test "the screen shows the chimera, its tail and the keys" {
   expect screen_after(first_garden(), "").contains(each("G L S", "~~~~§", "quit"))
