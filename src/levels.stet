@@ -14,7 +14,7 @@ pub data Level {
 }
 
 pub fn Level.start(self) -> Chase {
-  // The 4 is written out from NOTES.md, so that this checks `spare_steps`.
+  // The 4 is written out from README.md, so that this checks `spare_steps`.
   claim result.daylight == @par + 4 and result.allowance == @allowance
 
   Chase(Plan(@drawing), @par + spare_steps, @allowance)
